@@ -1,0 +1,51 @@
+// A life is the tellings so far, and what each of them did to the memory.
+import json { Json }
+import ./occasion { Occasion }
+import ./story { Detail, Story, original }
+
+// What was told on one occasion, and what was remembered afterward.
+pub data Layer { told: Story, remembered: Story }
+
+// There's a layer for each occasion that has passed, in order.
+pub type Life { pub readonly layers: List<Layer> }
+  claim @layers.size <= Occasion.all.size
+  claim @layers.is_empty() or @layers[0].remembered == original
+  // A remembered detail never changes, except to what was told twice running.
+  claim every i in 1..@layers.size {
+    every detail in Detail.all {
+      now = @layers[i].remembered.at(detail)
+      now == @layers[i - 1].remembered.at(detail)
+        or (now == @layers[i].told.at(detail) and now == @layers[i - 1].told.at(detail))
+    }
+  }
+
+pub Life is Json
+
+pub fn Life.new() -> Life {
+  claim result.layers.is_empty() and result.memory() == original
+
+  Life { layers: [] }
+}
+
+pub fn Life.memory(self) -> Story { @layers.last()?.remembered else original }
+
+pub fn Life.last_told(self) -> Story? { @layers.last()?.told }
+
+// This is none once all eight have passed.
+pub fn Life.next_occasion(self) -> Occasion? { Occasion.all.get(@layers.size) }
+
+pub fn Life.tell(edit self, told: Story) {
+  require @next_occasion() is not none
+  claim @layers == old @layers + [Layer { told, remembered: @memory() }]
+  claim every detail: Detail {
+    is_repeated = (old @last_told())?.at(detail) == told.at(detail)
+    @memory().at(detail) == if is_repeated { told.at(detail) } else { (old @memory()).at(detail) }
+  }
+
+  (memory, previous) = (@memory(), @last_told())
+  remembered = Story.from_each(detail => {
+    if previous?.at(detail) == told.at(detail) { told.at(detail) } else { memory.at(detail) }
+  })
+
+  @layers.push(Layer { told, remembered })
+}
