@@ -1,12 +1,4 @@
-pub const dare = Story { ..original, why: :smoothed }
-pub const wasps = Story { ..original, why: :polished }
-pub const dare_and_rain = Story { ..dare, ending: :smoothed }
-
-pub fn life_of(tellings: [Story]) -> Life {
-  var life = Life()
-  for told in tellings { life.tell(told) }
-  life
-}
+import ./samples { dare, dare_and_rain, life_of, wasps }
 
 test "a detail that's told once isn't remembered" { expect life_of([dare]).memory() == original }
 

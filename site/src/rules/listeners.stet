@@ -1,0 +1,58 @@
+// What each listener has heard, and what they object to. None of this looks at the teller's memory
+// or at the original afternoon, since a listener knows neither.
+import ./life { Life }
+import ./occasion { Listener, Occasion }
+import ./story { Detail, Story }
+
+pub data Hearing { occasion: Occasion, story: Story }
+
+// The latest telling that this listener was there for.
+pub fn last_hearing(life: Life, listener: Listener) -> Hearing? {
+  past = Occasion.all[..life.layers.size]
+  index = try past.find_last_where(occasion => occasion.is_heard_by(listener))
+  Hearing { occasion: past[index], story: life.layers[index].told }
+}
+
+// The details of a draft that this listener would object to.
+pub fn disputed(life: Life, listener: Listener, draft: Story) -> List<Detail> {
+  claim every detail: Detail {
+    result.has(detail)
+      == (last_hearing(life, listener) is some(heard)
+        and heard.story.at(detail) != draft.at(detail))
+  }
+
+  hearing = last_hearing(life, listener) else return []
+  hearing.story.differences(draft)
+}
+
+// Whether anyone at the next occasion would object to a draft.
+pub fn is_disputed(life: Life, draft: Story) -> Bool {
+  occasion = life.next_occasion() else return false
+  occasion.audience().any(listener => not disputed(life, listener, draft).is_empty())
+}
+
+pub proof fn nobody_starts_with_a_version(listener: Listener) {
+  claim last_hearing(Life(), listener) is none
+}
+
+// Whoever is there keeps exactly what was told, and whoever isn't keeps what they had.
+pub proof fn listeners_keep_what_they_heard(before: Life, after: Life, listener: Listener) {
+  require after.layers.size == before.layers.size + 1
+  require after.layers[..before.layers.size] == before.layers
+
+  spec occasion = Occasion.all[before.layers.size]
+  claim last_hearing(after, listener)
+    == if occasion.is_heard_by(listener) {
+      some(Hearing { occasion, story: after.layers[before.layers.size].told })
+    } else {
+      last_hearing(before, listener)
+    }
+}
+
+// Nobody quotes a version that wasn't told in front of them.
+pub proof fn nobody_quotes_hearsay(life: Life, listener: Listener) {
+  claim if last_hearing(life, listener) is some(heard) {
+    heard.occasion.is_heard_by(listener)
+      and life.layers.get(Int(heard.occasion))?.told == heard.story
+  }
+}
