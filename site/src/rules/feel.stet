@@ -1,0 +1,47 @@
+// How natural each version of a detail feels. It depends on what's remembered, and not on what's
+// true, so yesterday's lie is where today's begins.
+import ./life { Life }
+import ./story { Detail, Polish, Story }
+
+pub const stretches_per_telling = 2
+pub const worst_sting = sting(Life().memory())
+
+pub type Feel = remembered | rehearsed | stretch | too_far | forgotten
+
+pub fn feel_of(life: Life, detail: Detail, polish: Polish) -> Feel {
+  claim (result == :remembered) == (life.memory().at(detail) == polish)
+
+  steps = Int(polish) - Int(life.memory().at(detail))
+  if steps == 0 { return :remembered }
+  if life.last_told()?.at(detail) == polish { return :rehearsed }
+  if steps < 0 { return :forgotten }
+  if steps == 1 { :stretch } else { :too_far }
+}
+
+pub fn stretches_left(life: Life, draft: Story) -> Int {
+  used = Detail.all.count(detail => feel_of(life, detail, draft.at(detail)) == :stretch)
+  stretches_per_telling - used
+}
+
+// Whether the teller can put this version in the draft, with nobody prompting them.
+pub fn can_choose(life: Life, draft: Story, detail: Detail, polish: Polish) -> Bool {
+  // Nobody is ever kept from telling what they remember, or from repeating themselves.
+  claim if life.memory().at(detail) == polish { result }
+  claim if life.last_told()?.at(detail) == polish { result }
+
+  // Anything else is one step smoother than the memory.
+  claim if result and life.last_told()?.at(detail) != polish {
+    0 <= Int(polish) - Int(life.memory().at(detail)) <= 1
+  }
+
+  match feel_of(life, detail, polish) {
+    :remembered | :rehearsed => true
+    :stretch => stretches_left(life, draft.changed(detail, polish)) >= 0
+    :too_far | :forgotten => false
+  }
+}
+
+// How much a memory hurts, which is a point for each step of polish that it lacks.
+pub fn sting(memory: Story) -> Int {
+  Detail.all.sum(detail => Int(Polish.polished) - Int(memory.at(detail)))
+}
