@@ -1,5 +1,8 @@
 // The eight occasions that invite the story, and who is there to hear it.
 
+pub const age_at_picnic = 12
+pub const age_at_visit = 83
+
 pub type Listener = robin | sam | okafor | wren
 
 // The asker is whoever asks for the story. A guest hears it too, and may also object.

@@ -3,6 +3,7 @@ import browser
 import ../art/blend { Blend }
 import ../art/brush { Brush }
 import ../art/meadow
+import ../art/picnickers
 import ../rules/story { original }
 
 fn animate(canvas: HTMLCanvasElement) {
@@ -11,6 +12,7 @@ fn animate(canvas: HTMLCanvasElement) {
     now = await Window.next_frame()
     brush.at(0.0, meadow.headroom, () => {
       meadow.draw(brush, Blend(original), now / 1000.0)
+      picnickers.draw(brush, Blend(original), now / 1000.0)
       meadow.draw_weather(brush, Blend(original), now / 1000.0)
     })
   }
