@@ -3,18 +3,14 @@ import browser
 import ../art/blend { Blend }
 import ../art/brush { Brush }
 import ../art/meadow
-import ../art/picnickers
+import ../art/picnic
 import ../rules/story { original }
 
 fn animate(canvas: HTMLCanvasElement) {
   brush = Brush { pen: canvas.get_context("2d") else return }
   loop {
     now = await Window.next_frame()
-    brush.at(0.0, meadow.headroom, () => {
-      meadow.draw(brush, Blend(original), now / 1000.0)
-      picnickers.draw(brush, Blend(original), now / 1000.0)
-      meadow.draw_weather(brush, Blend(original), now / 1000.0)
-    })
+    brush.at(0.0, meadow.headroom, () => picnic.draw(brush, Blend(original), now / 1000.0))
   }
 }
 
