@@ -1,13 +1,29 @@
-import ./rules/story { original }
-import ./script/wording
+import ./session
+import ./views/aftermath { Aftermath }
+import ./views/caption { Caption }
+import ./views/composer { Composer }
 import ./views/picture { Picture }
+import ./views/prologue { Prologue }
 
 view Page() {
-  <main class="dark">
+  <main id="top" class="dark">
     <header><h1>"The Pearl You Made"</h1></header>
     <figure>
       <Picture/>
-      <figcaption><p class="story">{wording.in_full(original)}</p></figcaption>
+      <Caption/>
     </figure>
+    <section class="chapter" aria-labelledby="chapter"><Chapter/></section>
   </main>
+}
+
+view Chapter() {
+  match (session.stage, session.occasion) {
+    (:composing(draft) | :challenged(draft), some(occasion)) => <Composer
+      occasion={occasion}
+      draft={draft}
+    />
+    (:told, some(occasion)) => <Aftermath occasion={occasion}/>
+    (:picnic, _) => <Prologue/>
+    else => <p>"The end."</p>
+  }
 }

@@ -1,4 +1,5 @@
 import test_tabs { css, open_tab }
+import ./playing { start, tell, tell_and_go_on }
 
 with test_tabs
 
@@ -8,4 +9,67 @@ test "the page opens on the afternoon as it happened" {
       + "so I snatched the cake and flung it in the river. When her mother asked who did it, "
       + "I pointed at Colin. Then I howled like a baby while everyone stared.",
   ]
+}
+
+test "a change is only words the first time, and is remembered the second" {
+  tab = start()
+  tab.click("Rain")
+  expect tab.texts(css(".story mark")) == ["it rained, and we all went home"]
+  tell(tab, [])
+  expect tab.has_text(css(".reaction"), "passes you the last cookie")
+  expect tab.has_text(css(".story"), "I howled")
+  expect tab.texts(css(".sting")) == ["The memory stings 10 out of 10."]
+
+  tab.click("Let the years pass")
+  tell(tab, ["Rain", "A dare"])
+  expect tab.texts(css(".changes li")) == [
+    "Why: A dare. Only words so far. Tell it next time, and it will set.",
+    "The ending: Rain. Told twice running. It’s what you remember now.",
+  ]
+  expect tab.has_text(css(".story"), "it rained") and tab.has_text(css(".story"), "envy")
+  expect tab.texts(css(".sting")) == ["The memory stings 9 out of 10."]
+}
+
+test "once a detail has set, the old version is gone and a smoother one is in reach" {
+  tab = start()
+  expect tab.is_visible("Howling") and tab.is_disabled("Laughter")
+  for _ in 0..2 { tell_and_go_on(tab, ["Rain"]) }
+  expect not tab.is_visible("Howling") and not tab.is_disabled("Laughter")
+  expect tab.is_disabled("Something else")
+  expect tab.texts(css(".detail:last-child small")) == ["forgotten", "remembered", "a stretch"]
+}
+
+test "a third stretch has to wait until another is taken back" {
+  tab = start()
+  tab.click("Rain")
+  tab.click("A dare")
+  expect tab.is_disabled("Dropped") and tab.is_visible("You can’t stretch it any more today.")
+  tab.click("Envy")
+  expect not tab.is_disabled("Dropped") and tab.is_visible("You have the nerve for 1 stretch.")
+}
+
+test "a half-made draft survives a reload" {
+  tab = start()
+  tell_and_go_on(tab, [])
+  tab.click("Dropped")
+  tab.reload()
+  expect tab.texts(css("h2")) == ["The first date"]
+  expect tab.attribute("Dropped", "aria-pressed") == "true"
+}
+
+test "two tabs work on one draft, which is told once" {
+  first = start()
+  second = open_tab("/")
+  first.click("Rain")
+  second.click("A dare")
+  tell(first, [])
+  expect second.texts(css(".changes strong")) == ["Why: A dare.", "The ending: Rain."]
+  expect not second.is_visible("Tell it this way")
+}
+
+test "a save that couldn't have been played starts a new game" {
+  tab = start()
+  tab.store(:local, "pearl", `{"life":{"layers":[]},"stage":"told"}`)
+  tab.reload()
+  expect tab.texts(css("h2")) == ["The grit"]
 }

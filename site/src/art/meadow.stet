@@ -23,7 +23,7 @@ pub fn draw(brush: Brush, blend: Blend, time: F64) {
 // This goes over everything else, so that the people stand in the same light as the land.
 pub fn draw_weather(brush: Brush, blend: Blend, time: F64) {
   brush.faded(blend.share(:ending, :smoothed), () => {
-    brush.wash(width, -headroom, height, "#33456030", "#2a3c5850")
+    brush.wash(width, -headroom, height, "#33456018", "#3a507828")
     for i in 0..110 {
       y = (scatter(i, 1) + time * 0.7).floor_mod(1.0) * (height + headroom) - headroom
       brush.line("M{scatter(i, 2) * 1060.0 - y * 0.2} {y} l-4 20", "#eaf2fa80", 1.4)

@@ -34,6 +34,15 @@ pub fn Life.last_told(self) -> Story? { @layers.last()?.told }
 // This is none once all eight have passed.
 pub fn Life.next_occasion(self) -> Occasion? { Occasion.all.get(@layers.size) }
 
+// The remembered details that were replaced by the telling on a past occasion.
+pub fn Life.replaced_at(self, occasion: Occasion) -> List<Detail> {
+  require Int(occasion) < @layers.size
+
+  index = Int(occasion)
+  before = if index == 0 { original } else { @layers[index - 1].remembered }
+  before.differences(@layers[index].remembered)
+}
+
 pub fn Life.tell(edit self, told: Story) {
   require @next_occasion() is not none
   claim @layers == old @layers + [Layer { told, remembered: @memory() }]

@@ -34,3 +34,30 @@ pub fn in_full(story: Story) -> Text {
   details = Detail.all.map(detail => "{lead_in(detail)}{phrase(detail, story.at(detail))}")
   "{opening}{details.join("")}."
 }
+
+pub table question(detail: Detail) -> Str {
+  :why    => "Why"
+  :who    => "Who"
+  :deed   => "The cake"
+  :answer => "Your answer"
+  :ending => "The ending"
+}
+
+// A version in a word or two, for a button or a table.
+pub table gist(detail: Detail, polish: Polish) -> Str {
+  :why    | :raw      => "Envy"
+  :why    | :smoothed => "A dare"
+  :why    | :polished => "Wasps"
+  :who    | :raw      => "Me"
+  :who    | :smoothed => "Both of us"
+  :who    | :polished => "Colin"
+  :deed   | :raw      => "Flung"
+  :deed   | :smoothed => "Dropped"
+  :deed   | :polished => "Chipped"
+  :answer | :raw      => "Blamed Colin"
+  :answer | :smoothed => "Kept quiet"
+  :answer | :polished => "Hand up"
+  :ending | :raw      => "Howling"
+  :ending | :smoothed => "Rain"
+  :ending | :polished => "Laughter"
+}

@@ -4,14 +4,34 @@ import ../art/blend { Blend }
 import ../art/brush { Brush }
 import ../art/meadow
 import ../art/picnic
-import ../rules/story { original }
+import ../script/wording
+import ../session
 
 fn animate(canvas: HTMLCanvasElement) {
   brush = Brush { pen: canvas.get_context("2d") else return }
+  var blend = Blend(session.shown)
+  var last_frame = await Window.next_frame()
   loop {
     now = await Window.next_frame()
-    brush.at(0.0, meadow.headroom, () => picnic.draw(brush, Blend(original), now / 1000.0))
+    is_still = Window.matches_media("(prefers-reduced-motion: reduce)")
+    (step, time) = if is_still { (10.0, 0.0) } else { ((now - last_frame) / 700.0, now / 1000.0) }
+    last_frame = now
+    blend.move_toward(session.shown, step)
+    fit_to_screen(canvas, brush)
+    brush.at(0.0, meadow.headroom, () => picnic.draw(brush, blend, time))
   }
+}
+
+// Gives the canvas a pixel for each of the screen's, and scales the brush to match.
+fn fit_to_screen(canvas: HTMLCanvasElement, brush: Brush) {
+  width = (F64(canvas.client_width) * window.device_pixel_ratio).to_int_clamped(4, 2400)
+  if canvas.width != width {
+    canvas.width = width
+    canvas.height = width * 3 / 4
+  }
+
+  scale = F64(width) / meadow.width
+  brush.pen.set_transform(scale, 0, 0, scale, 0, 0)
 }
 
 pub view Picture() {
@@ -19,7 +39,7 @@ pub view Picture() {
     width="960"
     height="720"
     role="img"
-    aria-label="The picnic"
+    aria-label="A drawing of this story: {wording.in_full(session.shown)}"
     on.mount={await animate(element)}
   ></canvas>
 }

@@ -1,0 +1,17 @@
+// The game that's being played. It's kept in the browser, and is the same in every tab.
+import storage
+import ./rules/game { Game, Move }
+
+live saved = storage.slot("pearl", Game())
+
+pub live life = @saved.value.life
+pub live stage = @saved.value.stage
+pub live occasion = @saved.value.occasion()
+
+// The story that's drawn on the canvas and written beneath it.
+pub live shown = match @stage {
+  :composing(draft) | :challenged(draft) => draft
+  else => @life.memory()
+}
+
+pub fn play(move: Move) { @saved.change(it => it.play(move)) }

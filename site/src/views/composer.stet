@@ -1,0 +1,68 @@
+// Someone asks for the story, and the player chooses how to tell it.
+import ../rules/feel { Feel }
+import ../rules/occasion { Occasion }
+import ../rules/story { Detail, Polish, Story }
+import ../script/scenes
+import ../script/wording
+import ../session
+import ./chapter { GoOn, Heading, Speech }
+
+table describe(felt: Feel) -> Str {
+  :remembered => "remembered"
+  :rehearsed  => "told last time"
+  :stretch    => "a stretch"
+  :too_far    => "too far, for now"
+  :forgotten  => "forgotten"
+}
+
+pub view Composer(occasion: Occasion, draft: Story) {
+  live scene = scenes.scene(occasion)
+  live stretches = feel.stretches_left(session.life, draft)
+
+  <Heading age={occasion.age} title={@scene.title}/>
+  <p>{@scene.setting}</p>
+  <Speech speaker={scenes.name(occasion.asker)} words={@scene.request}/>
+  <div class="details">
+    for detail in Detail.all {
+      <div
+        class="detail"
+        class.minded={detail == @scene.minds}
+        role="group"
+        aria-label={wording.question(detail)}
+      >
+        <span>{wording.question(detail)}</span>
+        for polish in Polish.all {
+          <Version draft={draft} detail={detail} polish={polish}/>
+        }
+        if detail == @scene.minds { <p class="hint">{@scene.hint}</p> }
+      </div>
+    }
+  </div>
+  <footer>
+    <GoOn label="Tell it this way"/>
+    <p class="nerve" role="status">
+      if @stretches > 0 {
+        "You have the nerve for {@stretches.with_noun("stretch", "stretches")}."
+      } else {
+        "You can’t stretch it any more today."
+      }
+    </p>
+  </footer>
+}
+
+view Version(draft: Story, detail: Detail, polish: Polish) {
+  live felt = feel.feel_of(session.life, detail, polish)
+  live gist = wording.gist(detail, polish)
+
+  <button
+    class="version {@felt.name}"
+    aria-label={if @felt == :forgotten { "Something else" } else { @gist }}
+    aria-description={describe(@felt)}
+    aria-pressed={draft.at(detail) == polish}
+    disabled={not feel.can_choose(session.life, draft, detail, polish)}
+    on.click={session.play(:choose(detail, polish))}
+  >
+    if @felt == :forgotten { <span class="smudge"></span> } else { <span>{@gist}</span> }
+    <small>{describe(@felt)}</small>
+  </button>
+}

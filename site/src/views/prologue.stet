@@ -1,0 +1,28 @@
+import ../rules/occasion { age_at_picnic }
+import ./chapter { GoOn, Heading }
+
+pub view Prologue() {
+  <Heading age={age_at_picnic} title="The grit"/>
+  <p>
+    "It took about four seconds. Edie’s brother Colin, who is seven, has been shut in the hot car "
+    "for it. Nobody has looked at your hands yet."
+  </p>
+  <p>
+    "You will be asked for this story eight times in your life, and you don’t have to tell it "
+    "quite the way it happened."
+  </p>
+  <ul class="rules">
+    <li>
+      "Tell a detail the same way "
+      <strong>"twice running"</strong>
+      ", and it becomes what you remember."
+    </li>
+    <li>
+      "People keep "
+      <strong>"exactly what they last heard"</strong>
+      ", and some will hear it again."
+    </li>
+    <li>"Edie saw " <strong>"all of it"</strong> "."</li>
+  </ul>
+  <GoOn label="Grow up"/>
+}
