@@ -45,7 +45,7 @@ h3, .chapter hgroup p, cite, .detail > span {
 
 /* The column of words and choices */
 
-.chapter { display: flex; flex-direction: column; gap: clamp(0.7rem, 4dvh - 1.1rem, 1.3rem); min-width: 0 }
+.chapter { display: flex; flex-direction: column; gap: clamp(0.7rem, 4dvh - 1.1rem, 1.3rem); min-width: 0; outline: none }
 .chapter > p, .rules { margin: 0; font: 1.1rem / 1.42 var(--serif) }
 .chapter > .reaction { font-size: 1.35rem }
 .chapter h2 { margin: 0; font: 2rem / 1.1 var(--serif); outline: none }
@@ -59,7 +59,7 @@ blockquote p { margin: 0; font: italic 1.2rem / 1.3 var(--serif) }
 .go-on { flex: none; align-self: start; height: 2.75rem; padding: 0 1.5rem; border: 0; border-radius: 2rem; background: var(--nacre); color: var(--night); font: 600 1.1rem var(--serif) }
 .go-on:hover { box-shadow: 0 0 1.4rem #e6dcff55 }
 .chapter > footer { display: flex; align-items: center; gap: 1rem }
-.nerve { color: var(--faint) }
+.chapter > footer p, .chapter > .audience { font: 0.85rem var(--font-sans); color: var(--faint) }
 
 /* Choosing a version of each detail */
 
@@ -77,6 +77,12 @@ blockquote p { margin: 0; font: italic 1.2rem / 1.3 var(--serif) }
 .version[aria-pressed="true"] { border-color: transparent; background: var(--gold); color: var(--night) }
 .version.remembered[aria-pressed="true"] { background: var(--paper) }
 .smudge { width: 55%; height: 0.5rem; margin-block: 0.36rem; border-radius: 50%; background: var(--faint); filter: blur(4px) }
+
+/* Being contradicted */
+
+.objections { display: grid; gap: 0.25rem; margin: 0; padding: 0 0 0 1rem; list-style: none }
+.objections li { display: flex; align-items: center; justify-content: space-between; gap: 1rem }
+.objections q { font: 1.1rem var(--serif); color: var(--rose) }
 
 /* What a telling changed */
 

@@ -1,6 +1,7 @@
 import ./session
 import ./views/aftermath { Aftermath }
 import ./views/caption { Caption }
+import ./views/challenge { Challenge }
 import ./views/composer { Composer }
 import ./views/picture { Picture }
 import ./views/prologue { Prologue }
@@ -12,16 +13,14 @@ view Page() {
       <Picture/>
       <Caption/>
     </figure>
-    <section class="chapter" aria-labelledby="chapter"><Chapter/></section>
+    <section class="chapter" aria-labelledby="chapter" tabindex="-1"><Chapter/></section>
   </main>
 }
 
 view Chapter() {
   match (session.stage, session.occasion) {
-    (:composing(draft) | :challenged(draft), some(occasion)) => <Composer
-      occasion={occasion}
-      draft={draft}
-    />
+    (:composing(draft), some(occasion)) => <Composer occasion={occasion} draft={draft}/>
+    (:challenged(draft), some(occasion)) => <Challenge occasion={occasion} draft={draft}/>
     (:told, some(occasion)) => <Aftermath occasion={occasion}/>
     (:picnic, _) => <Prologue/>
     else => <p>"The end."</p>

@@ -1,7 +1,9 @@
 // Someone asks for the story, and the player chooses how to tell it.
 import ../rules/feel { Feel }
-import ../rules/occasion { Occasion }
+import ../rules/listeners
+import ../rules/occasion { Listener, Occasion }
 import ../rules/story { Detail, Polish, Story }
+import ../script/objections
 import ../script/scenes
 import ../script/wording
 import ../session
@@ -15,6 +17,12 @@ table describe(felt: Feel) -> Str {
   :forgotten  => "forgotten"
 }
 
+fn familiarity(listener: Listener) -> Text {
+  name = scenes.name(listener)
+  hearing = listeners.last_hearing(session.life, listener) else return "{name} has never heard it."
+  "{name} heard it {objections.recalled(hearing.occasion)}."
+}
+
 pub view Composer(occasion: Occasion, draft: Story) {
   live scene = scenes.scene(occasion)
   live stretches = feel.stretches_left(session.life, draft)
@@ -22,6 +30,7 @@ pub view Composer(occasion: Occasion, draft: Story) {
   <Heading age={occasion.age} title={@scene.title}/>
   <p>{@scene.setting}</p>
   <Speech speaker={scenes.name(occasion.asker)} words={@scene.request}/>
+  <p class="audience">{occasion.audience().map(familiarity).join(" ")}</p>
   <div class="details">
     for detail in Detail.all {
       <div
@@ -40,7 +49,7 @@ pub view Composer(occasion: Occasion, draft: Story) {
   </div>
   <footer>
     <GoOn label="Tell it this way"/>
-    <p class="nerve" role="status">
+    <p role="status">
       if @stretches > 0 {
         "You have the nerve for {@stretches.with_noun("stretch", "stretches")}."
       } else {

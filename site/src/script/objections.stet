@@ -1,0 +1,43 @@
+// What listeners say when the story isn't the one that they heard.
+import ../rules/listeners { Hearing }
+import ../rules/occasion { Listener, Occasion }
+import ../rules/story { Detail, Polish }
+
+pub fn interruption(listener: Listener, hearing: Hearing) -> Text {
+  place = recalled(hearing.occasion)
+  match listener {
+    :robin => "Hang on. That’s not how you told it {place}."
+    :sam => "That’s funny, love. It was different {place}."
+    :okafor => "Forgive me. That isn’t what you said {place}."
+    :wren => "No. You’re telling it wrong. I remember how it went {place}."
+  }
+}
+
+pub table recalled(occasion: Occasion) -> Str {
+  :tent      => "in the tent"
+  :date      => "on the first date"
+  :interview => "at the interview"
+  :wedding   => "at the wedding"
+  :bedtime   => "at bedtime"
+  :drive     => "in the car"
+  :farewell  => "at the party"
+  :hospital  => "on the ward"
+}
+
+pub table correction(detail: Detail, heard: Polish) -> Str {
+  :why    | :raw      => "You said you envied her bicycle."
+  :why    | :smoothed => "You said it was a dare."
+  :why    | :polished => "You said there were wasps."
+  :who    | :raw      => "You said it was just you."
+  :who    | :smoothed => "You said it was both of you."
+  :who    | :polished => "You said it was Colin."
+  :deed   | :raw      => "You said it went in the river."
+  :deed   | :smoothed => "You said it fell in the grass."
+  :deed   | :polished => "You said it only lost a corner."
+  :answer | :raw      => "You said you pointed at Colin."
+  :answer | :smoothed => "You said you kept quiet."
+  :answer | :polished => "You said you put up your hand."
+  :ending | :raw      => "You said you howled."
+  :ending | :smoothed => "You said it rained."
+  :ending | :polished => "You said everybody laughed."
+}
