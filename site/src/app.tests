@@ -73,3 +73,17 @@ test "a save that couldn't have been played starts a new game" {
   tab.reload()
   expect tab.texts(css("h2")) == ["The grit"]
 }
+
+test "a double click goes on by one stage" {
+  tab = start()
+  tell(tab, ["Rain", "A dare"])
+  tab.double_click("Let the years pass")
+  expect tab.texts(css("h2")) == ["The first date"]
+  expect tab.count(css(".story mark")) == 0
+}
+
+test "going on by the keyboard moves the focus to the new heading" {
+  tab = start()
+  tab.press_in("Tell it this way", "enter")
+  expect tab.is_visible("Let the years pass") and tab.is_focused(css("h2"))
+}

@@ -32,11 +32,10 @@ view Objections(listener: Listener, draft: Story) {
       for detail in @disputed {
         <li>
           <q>{objections.correction(detail, hearing.story.at(detail))}</q>
-          // The next row moves up when this one goes, and a double click mustn't reach it.
           <button
             class="small"
             aria-label="Give way to {@name}: {wording.question(detail)}"
-            on.click={if event.click_count <= 1 { session.play(:give_way(listener, detail)) }}
+            on.click={session.play(:give_way(listener, detail))}
           >
             "Give way"
           </button>

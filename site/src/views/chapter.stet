@@ -13,10 +13,7 @@ pub view Speech(speaker: Str, words: Str) {
 }
 
 pub view GoOn(label: Str) {
-  // The next stage's button may appear under the pointer, where a double click would press it.
-  <button class="primary go-on" on.click={if event.click_count <= 1 { go_on() }}>
-    {label}
-  </button>
+  <button class="primary go-on" on.click={go_on()}>{label}</button>
 }
 
 action go_on() {
