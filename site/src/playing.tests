@@ -1,10 +1,17 @@
 // Steps that the page tests share.
-import test_tabs { BrowserTab, open_tab }
+import test_tabs { BrowserTab, open_blank_tab }
+
+// Painting is most of what a test costs, so this tab gets few frames.
+pub fn open() -> BrowserTab {
+  tab = open_blank_tab()
+  tab.set_frame_rate(1)
+  tab.visit("/")
+  tab
+}
 
 // Opens the page and goes on to the first occasion.
 pub fn start() -> BrowserTab {
-  tab = open_tab("/")
-  tab.set_frame_rate(2)
+  tab = open()
   tab.click("Grow up")
   tab
 }

@@ -4,9 +4,10 @@ import ./rules/game { Game, Move }
 
 live saved = storage.slot("pearl", Game())
 
-pub live life = @saved.value.life
-pub live stage = @saved.value.stage
-pub live occasion = @saved.value.occasion()
+pub live game = @saved.value
+pub live life = @game.life
+pub live stage = @game.stage
+pub live occasion = @game.occasion()
 
 // The story that's drawn on the canvas and written beneath it.
 pub live shown = match @stage {

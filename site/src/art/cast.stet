@@ -1,4 +1,5 @@
 // What everyone looks like. Each `age` is the teller's, and the others grow older alongside.
+import ../rules/occasion { Listener }
 import ./head { Head }
 import ./person { Person, sweater_color }
 
@@ -39,6 +40,28 @@ pub fn edie(age: Int) -> Person {
     shirt: "#3c9a92",
     outfit: :dress,
     shoulder_height: 108.0,
+  }
+}
+
+pub fn listener(who: Listener, age: Int) -> Person {
+  match who {
+    :robin => Person {
+      head: aged(Head { skin: "#f3cdac", hair: "#dcb558", haircut: :crop }, age),
+      shirt: "#4f8a5b",
+    }
+    :sam => Person {
+      head: aged(Head { skin: "#b97f56", hair: "#261c22", haircut: :curls }, age),
+      shirt: "#8fa9dc",
+    }
+    :okafor => Person {
+      head: aged(Head { skin: "#96603f", hair: "#1f181c", haircut: :bun }, age + 14),
+      shirt: "#8a3558",
+    }
+    :wren => Person {
+      head: Head { skin: "#d39c72", hair: "#3d2822", haircut: :curls },
+      shirt: "#a685cc",
+      shoulder_height: if age < 44 { 90.0 } else { 150.0 },
+    }
   }
 }
 

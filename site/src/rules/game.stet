@@ -39,6 +39,12 @@ pub fn Game.occasion(self) -> Occasion? {
   }
 }
 
+// The story that's being told, or else the one that was told last.
+pub fn Game.telling(self) -> Story {
+  if @stage is :composing(draft) | :challenged(draft) { return draft }
+  @life.last_told() else story.original
+}
+
 // A move that isn't allowed at this stage does nothing.
 pub fn Game.play(edit self, move: Move) {
   // No move rewrites the past, and only going on adds to it.

@@ -56,7 +56,7 @@ fn outcomes(occasion: Occasion) -> [Text; 3] {
     :wedding => [
       "Somebody’s aunt says, “That poor girl.” In the quiet, Sam’s mother moves the cake a little "
         + "farther from you.",
-      "The whole tent roars. You pretend to trip with the first slice, and that’s the photograph "
+      "The whole room roars. You pretend to trip with the first slice, and that’s the photograph "
         + "that hangs in the hall for fifty years.",
       "“A corner?” someone calls. “That’s the story?” There’s kind applause. You can’t think "
         + "why it ever kept you awake.",

@@ -1,24 +1,22 @@
 // The canvas, and the loop that keeps it painted.
 import browser
-import ../art/blend { Blend }
 import ../art/brush { Brush }
-import ../art/meadow
-import ../art/picnic
+import ../art/theater { Theater }
 import ../script/wording
 import ../session
 
 fn animate(canvas: HTMLCanvasElement) {
   brush = Brush { pen: canvas.get_context("2d") else return }
-  var blend = Blend(session.shown)
+  var scene = Theater(session.game, session.shown)
   var last_frame = await Window.next_frame()
   loop {
     now = await Window.next_frame()
     is_still = Window.matches_media("(prefers-reduced-motion: reduce)")
     (step, time) = if is_still { (10.0, 0.0) } else { ((now - last_frame) / 700.0, now / 1000.0) }
     last_frame = now
-    blend.move_toward(session.shown, step)
+    scene.follow(session.game, session.shown, step)
     fit_to_screen(canvas, brush)
-    brush.at(0.0, meadow.headroom, () => picnic.draw(brush, blend, time))
+    scene.draw(brush, session.game, time)
   }
 }
 
@@ -30,7 +28,7 @@ fn fit_to_screen(canvas: HTMLCanvasElement, brush: Brush) {
     canvas.height = width * 3 / 4
   }
 
-  scale = F64(width) / meadow.width
+  scale = F64(width) / theater.width
   brush.pen.set_transform(scale, 0, 0, scale, 0, 0)
 }
 

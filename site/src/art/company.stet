@@ -1,0 +1,67 @@
+// The teller and the listeners, whose faces follow the story as it's changed.
+import ../rules/game { Game }
+import ../rules/listeners
+import ../rules/occasion { Listener, Occasion }
+import ../script/reactions { Mood }
+import ./brush { Brush }
+import ./cast
+import ./head { Face }
+import ./person { Person, Pose }
+
+pub data Sitter { person: Person, x: F64, face: Face }
+
+pub const your_seat = 350.0
+const askers_seat = 610.0
+const guests_seat = 205.0
+
+const objecting = Face { smile: -0.1, worry: -0.3, gape: 0.5 }
+
+table face_for(mood: Mood) -> Face {
+  :pained => Face { smile: -0.9, worry: 1.0 }
+  :unsure => Face { smile: 0.0, worry: 0.3 }
+  :warm   => Face { smile: 1.0, worry: 0.2 }
+}
+
+pub fn at_occasion(game: Game, occasion: Occasion) -> List<Sitter> {
+  mood = reactions.reaction(occasion, game.telling()).mood
+  is_caught_out = occasion.audience().any(listener => is_objecting(game, listener))
+  your_face = face_for(if is_caught_out { :pained } else { mood })
+  you = Sitter { person: cast.you(occasion.age), x: your_seat, face: your_face }
+  others = occasion.audience().map(listener => Sitter {
+    person: cast.listener(listener, occasion.age),
+    x: if listener == occasion.asker { askers_seat } else { guests_seat },
+    face: if is_objecting(game, listener) { objecting } else { face_for(mood) },
+  })
+
+  others + [you]
+}
+
+fn is_objecting(game: Game, listener: Listener) -> Bool {
+  game.stage is :challenged(draft) and not listeners.disputed(game.life, listener, draft).is_empty()
+}
+
+pub fn draw(brush: Brush, sitters: [Sitter], time: F64) {
+  for sitter in sitters {
+    height = sitter.person.shoulder_height
+    (scale, shoulder_y) = if height < 100.0 { (1.35, 156.0) } else { (1.65, 130.0) }
+    pose = Pose {
+      face: Face { ..sitter.face, gaze: if sitter.x > your_seat { -1.0 } else { 1.0 } },
+      breath: (time * 1.5 + sitter.x).sin() * 0.8,
+    }
+
+    brush.at(
+      sitter.x,
+      shoulder_y + height * scale,
+      () => person.draw(brush, sitter.person, pose),
+      scale: scale,
+    )
+  }
+}
+
+test "the asker's face follows the draft" {
+  var game = Game()
+  game.play(:go_on)
+  expect at_occasion(game, :tent)[0].face.smile < 0.0
+  game.play(:choose(:ending, :smoothed))
+  expect at_occasion(game, :tent)[0].face.smile > 0.0
+}
