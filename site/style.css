@@ -36,7 +36,7 @@ figcaption { margin-top: 0.9rem; color: inherit }
 .story { margin-top: 0.3rem; font: 1.12rem / 1.42 var(--serif) }
 .story mark { padding: 0; background: none; color: var(--gold); text-decoration: underline dotted; text-underline-offset: 0.2em }
 
-h3, .chapter hgroup p, cite, .detail > span {
+h3, .chapter hgroup p, cite, dt, .detail > span {
   font: 600 0.68rem / 1.3 var(--font-sans);
   letter-spacing: 0.1em;
   text-transform: uppercase;
@@ -96,6 +96,15 @@ blockquote p { margin: 0; font: italic 1.2rem / 1.3 var(--serif) }
 
 .sting { margin-block: 0.6rem; font-weight: normal; color: var(--faint) }
 .sting progress { width: 100% }
+
+/* Edie's visit */
+
+.reply { min-height: 7rem }
+.reply p { font-size: 1.35rem }
+.verdicts { display: grid; grid-template-columns: 7rem 1fr; align-items: baseline; gap: 0.6rem; margin: 0; padding-block: 1rem; border-block: 1px solid var(--edge) }
+.verdicts dd { margin: 0; font: 1.15rem var(--serif) }
+.verdicts del { margin-right: 0.4rem; background: none; color: var(--faint) }
+.verdicts ins { background: none; color: var(--gold); text-decoration: none }
 
 @media (prefers-reduced-motion: no-preference) {
   .chapter > * { animation: appear 0.5s }

@@ -5,6 +5,7 @@ import ./views/challenge { Challenge }
 import ./views/composer { Composer }
 import ./views/picture { Picture }
 import ./views/prologue { Prologue }
+import ./views/visit { Arrival, Comparison }
 
 view Page() {
   <main id="top" class="dark">
@@ -23,6 +24,8 @@ view Chapter() {
     (:challenged(draft), some(occasion)) => <Challenge occasion={occasion} draft={draft}/>
     (:told, some(occasion)) => <Aftermath occasion={occasion}/>
     (:picnic, _) => <Prologue/>
+    (:arrival, _) => <Arrival/>
+    (:comparing(detail), _) => <Comparison detail={detail}/>
     else => <p>"The end."</p>
   }
 }

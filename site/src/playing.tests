@@ -1,5 +1,7 @@
 // Steps that the page tests share.
+import json
 import test_tabs { BrowserTab, open_blank_tab }
+import ./rules/game { Game, Move }
 
 // Painting is most of what a test costs, so this tab gets few frames.
 pub fn open() -> BrowserTab {
@@ -26,4 +28,33 @@ pub fn tell(tab: BrowserTab, versions: [Str]) {
 pub fn tell_and_go_on(tab: BrowserTab, versions: [Str]) {
   tell(tab, versions)
   tab.click("Let the years pass")
+}
+
+// What's chosen on each occasion of a life in which every detail ends up with a different history.
+// The reason is fully polished, and the ending and the culprit are smoothed. The cake is changed
+// twice, but not twice running, and the answer only in the last telling.
+const mixed_life: List<List<Move>> = [
+  [:choose(:ending, :smoothed)],
+  [:choose(:ending, :smoothed), :choose(:why, :smoothed)],
+  [:choose(:why, :smoothed)],
+  [:choose(:deed, :smoothed)],
+  [:choose(:who, :smoothed)],
+  [:choose(:who, :smoothed), :choose(:why, :polished), :choose(:deed, :smoothed)],
+  [:choose(:why, :polished)],
+  [:choose(:answer, :smoothed)],
+]
+
+// Opens the page on a save of that life, with Edie at the door.
+pub fn grow_old() -> BrowserTab {
+  var game = Game()
+  for moves in mixed_life {
+    game.play(:go_on)
+    for move in moves { game.play(move) }
+    while game.stage != :told { game.play(:go_on) }
+  }
+
+  game.play(:go_on)
+  tab = open()
+  tab.store(:local, "pearl", json.encode(game))
+  tab
 }

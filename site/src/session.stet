@@ -12,6 +12,7 @@ pub live occasion = @game.occasion()
 // The story that's drawn on the canvas and written beneath it.
 pub live shown = match @stage {
   :composing(draft) | :challenged(draft) => draft
+  :comparing(detail) => @life.memory().corrected_through(detail)
   else => @life.memory()
 }
 

@@ -1,7 +1,8 @@
 // The teller and the listeners, whose faces follow the story as it's changed.
 import ../rules/game { Game }
 import ../rules/listeners
-import ../rules/occasion { Listener, Occasion }
+import ../rules/occasion { Listener, Occasion, age_at_visit }
+import ../rules/story { original }
 import ../script/reactions { Mood }
 import ./brush { Brush }
 import ./cast
@@ -34,6 +35,19 @@ pub fn at_occasion(game: Game, occasion: Occasion) -> List<Sitter> {
   })
 
   others + [you]
+}
+
+pub fn at_visit(game: Game) -> List<Sitter> {
+  mood: Mood = match game.stage {
+    :comparing(detail) if game.life.memory().at(detail) == original.at(detail) => :warm
+    :comparing(_) => :pained
+    else => :unsure
+  }
+
+  [
+    Sitter { person: cast.edie(age_at_visit), x: askers_seat, face: face_for(mood) },
+    Sitter { person: cast.you(age_at_visit), x: your_seat, face: face_for(mood) },
+  ]
 }
 
 fn is_objecting(game: Game, listener: Listener) -> Bool {

@@ -159,3 +159,19 @@ fn draw_ward(brush: Brush, time: F64, people: fn()) {
 
   furniture.bed(brush, "#9aa8b0", "#b4d0d4", people)
 }
+
+pub fn draw_parlor(brush: Brush, time: F64, people: fn()) {
+  wall(brush, "#80604a")
+  brush.glow(830.0, 90.0, 300.0, "#ffe2a8")
+  window(brush, 760.0, "#fbe6b8")
+  counter(brush, 70.0, 190.0, "#5c3e2c")
+  flowers(brush, 130.0, "#f4e6f2")
+  brush.line("M350 130 V250 M610 130 V250", "#58323a", 156.0)
+  people()
+  counter(brush, 240.0, 720.0, "#efe4d2")
+  brush.at(480.0, 206.0, () => cake.draw_whole(brush))
+  for x in [400.0, 560.0] {
+    brush.shape("M{x - 14.0} 184 h28 q0 22 -14 22 t-14 -22Z", "#6f9cc4")
+    brush.line("M{x} 176 q{(time * 1.5 + x).sin() * 8.0} -8 0 -16 t0 -16", "#ffffff60", 2.5)
+  }
+}

@@ -47,8 +47,13 @@ pub fn Theater.draw(self, brush: Brush, game: Game, time: F64) {
 fn black_out(brush: Brush) { brush.box(0.0, 0.0, width, height, "#1f1a2c") }
 
 fn draw_room(brush: Brush, game: Game, time: F64) {
-  occasion = game.occasion() else return
-  sitters = company.at_occasion(game, occasion)
-  rooms.draw(brush, occasion, time, () => company.draw(brush, sitters, time))
+  if game.stage == :picnic { return }
+  if game.occasion() is some(occasion) {
+    sitters = company.at_occasion(game, occasion)
+    rooms.draw(brush, occasion, time, () => company.draw(brush, sitters, time))
+  } else {
+    rooms.draw_parlor(brush, time, () => company.draw(brush, company.at_visit(game), time))
+  }
+
   bubble.draw_trail(brush, company.your_seat + 58.0, 56.0, 1.0)
 }

@@ -46,4 +46,15 @@ pub fn Story.differences(self, other: Story) -> List<Detail> {
   Detail.all.filter(detail => @at(detail) != other.at(detail))
 }
 
+// This story with its details put back as they happened, up to and including `last`.
+pub fn Story.corrected_through(self, last: Detail) -> Story {
+  claim if last == :ending { result == original }
+
+  Story.from_each(detail => if Int(detail) <= Int(last) {
+    original.at(detail)
+  } else {
+    @at(detail)
+  })
+}
+
 expect original.changed(:deed, :polished).differences(original) == [Detail.deed]

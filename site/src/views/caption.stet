@@ -6,6 +6,7 @@ import ../session
 live title = match session.stage {
   :picnic => "As it happened"
   :composing(_) | :challenged(_) => "As you’re telling it"
+  :comparing(_) => "As Edie corrects it"
   else => "As you remember it"
 }
 

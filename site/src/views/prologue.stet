@@ -4,7 +4,7 @@ import ./chapter { GoOn, Heading }
 pub view Prologue() {
   <Heading age={age_at_picnic} title="The grit"/>
   <p>
-    "It took about four seconds. Edie’s brother Colin, who is seven, has been shut in the hot car "
+    "It took about four seconds. Edie’s brother Colin, who is seven, will be shut in the car "
     "for it. Nobody has looked at your hands yet."
   </p>
   <p>
