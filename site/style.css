@@ -14,7 +14,7 @@
   --nacre: linear-gradient(115deg, #fdeef0, #ebe6fb 40%, #dcf3f0 70%, #fdf4df);
 }
 
-body { background: var(--night); color: var(--paper) }
+:root, body { background: var(--night); color: var(--paper) }
 
 /* The picture is as large as it can be while its caption still fits in the window. */
 main {
@@ -31,7 +31,7 @@ main > header { grid-column: 1 / -1; display: flex; align-items: center; gap: 0.
 h1 { font: italic 1.5rem var(--serif); letter-spacing: 0; white-space: nowrap; background: var(--nacre); background-clip: text; color: transparent }
 
 figure { margin: 0 }
-canvas { display: block; width: 100%; height: auto; aspect-ratio: 4 / 3; border-radius: 1rem }
+canvas { display: block; width: 100%; width: round(down, 100%, 4px); height: auto; aspect-ratio: 4 / 3; border-radius: 1rem }
 figcaption { margin-top: 0.9rem; color: inherit }
 .story { margin-top: 0.3rem; font: 1.12rem / 1.42 var(--serif) }
 .story mark { padding: 0; background: none; color: var(--gold); text-decoration: underline dotted; text-underline-offset: 0.2em }
@@ -59,7 +59,7 @@ blockquote p { margin: 0; font: italic 1.2rem / 1.3 var(--serif) }
 .go-on { flex: none; align-self: start; height: 2.75rem; padding: 0 1.5rem; border: 0; border-radius: 2rem; background: var(--nacre); color: var(--night); font: 600 1.1rem var(--serif) }
 .go-on:hover { box-shadow: 0 0 1.4rem #e6dcff55 }
 .chapter > footer { display: flex; align-items: center; gap: 1rem }
-.chapter > footer p, .chapter > .audience { font: 0.85rem var(--font-sans); color: var(--faint) }
+.chapter > footer p, .chapter > .aside { font: 0.85rem var(--font-sans); color: var(--faint) }
 
 /* Choosing a version of each detail */
 
@@ -105,6 +105,18 @@ blockquote p { margin: 0; font: italic 1.2rem / 1.3 var(--serif) }
 .verdicts dd { margin: 0; font: 1.15rem var(--serif) }
 .verdicts del { margin-right: 0.4rem; background: none; color: var(--faint) }
 .verdicts ins { background: none; color: var(--gold); text-decoration: none }
+
+/* The sliced pearl */
+
+canvas.sliced { cursor: crosshair; touch-action: pan-y }
+[role="tablist"] { gap: 0; margin: 0 }
+[role="tab"] { flex: 1; min-width: 0; justify-content: center; padding-inline: 0 }
+[role="tabpanel"] { margin: 0; padding: 0 }
+.comparison { --row-background: var(--night); --background: var(--night); --card: var(--night) }
+.comparison :is(th, td) { padding-inline: 0.4rem; white-space: normal }
+.comparison tr:hover { --row-background: #282235 }
+.comparison table { table-layout: fixed; width: 100% }
+.comparison tbody tr > :nth-child(3) { color: var(--gold) }
 
 @media (prefers-reduced-motion: no-preference) {
   .chapter > * { animation: appear 0.5s }

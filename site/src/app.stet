@@ -3,6 +3,7 @@ import ./views/aftermath { Aftermath }
 import ./views/caption { Caption }
 import ./views/challenge { Challenge }
 import ./views/composer { Composer }
+import ./views/ending { Ending }
 import ./views/picture { Picture }
 import ./views/prologue { Prologue }
 import ./views/visit { Arrival, Comparison }
@@ -26,6 +27,7 @@ view Chapter() {
     (:picnic, _) => <Prologue/>
     (:arrival, _) => <Arrival/>
     (:comparing(detail), _) => <Comparison detail={detail}/>
-    else => <p>"The end."</p>
+    (:sliced, _) => <Ending/>
+    (_, none) => {}
   }
 }

@@ -1,6 +1,6 @@
 // Steps that the page tests share.
 import json
-import test_tabs { BrowserTab, open_blank_tab }
+import test_tabs { BrowserTab, css, open_blank_tab }
 import ./rules/game { Game, Move }
 
 // Painting is most of what a test costs, so this tab gets few frames.
@@ -57,4 +57,18 @@ pub fn grow_old() -> BrowserTab {
   tab = open()
   tab.store(:local, "pearl", json.encode(game))
   tab
+}
+
+pub fn slice_the_pearl() -> BrowserTab {
+  tab = grow_old()
+  tab.click("Tell her the truth")
+  for _ in 0..4 { tab.click("Go on") }
+  tab.click("Slice the pearl")
+  tab
+}
+
+// The picture is 960 units wide, whatever its size on the screen.
+pub fn point_at_picture(tab: BrowserTab, x: F64, y: F64) {
+  scale = tab.bounding_box(css("canvas")).width / 960.0
+  tab.point_at(css("canvas"), x * scale, y * scale)
 }

@@ -1,8 +1,12 @@
 // The game that's being played. It's kept in the browser, and is the same in every tab.
 import storage
 import ./rules/game { Game, Move }
+import ./rules/pearl { Ring }
 
 live saved = storage.slot("pearl", Game())
+
+// The layer of the sliced pearl that's being looked at.
+pub var ring = Ring.skin
 
 pub live game = @saved.value
 pub live life = @game.life
@@ -13,7 +17,15 @@ pub live occasion = @game.occasion()
 pub live shown = match @stage {
   :composing(draft) | :challenged(draft) => draft
   :comparing(detail) => @life.memory().corrected_through(detail)
-  else => @life.memory()
+  :sliced => pearl.story_in(@life, @ring)
+  :picnic | :told | :arrival => @life.memory()
+}
+
+pub fn look_at(chosen: Ring) { @ring = chosen }
+
+pub fn start_over() {
+  @saved.set(Game())
+  @ring = :skin
 }
 
 pub fn play(move: Move) { @saved.change(it => it.play(move)) }

@@ -37,6 +37,15 @@ pub fn Brush.ring(self, x: F64, y: F64, radius: F64, color: Str, width: F64) {
   @pen.stroke()
 }
 
+// A slice of a disc that's centered on the origin.
+pub fn Brush.pie(self, radius: F64, start: F64, sweep: F64, color: Str) {
+  @pen.fill_style = color
+  @pen.begin_path()
+  @pen.move_to(0, 0)
+  @pen.arc(0, 0, radius, start, start + sweep)
+  @pen.fill()
+}
+
 // A soft light. The color has to be six hex digits, since an opacity is added to it.
 pub fn Brush.glow(self, x: F64, y: F64, radius: F64, color: Str) {
   light = @pen.create_radial_gradient(x, y, 0, x, y, radius)
@@ -57,11 +66,24 @@ pub fn Brush.wash(self, width: F64, top: F64, bottom: F64, upper: Str, lower: St
 }
 
 pub fn Brush.label(self, text: Str, x: F64, y: F64, color: Str, size: Int = 19) {
-  @pen.font = "italic {size}px 'Iowan Old Style', Palatino, Georgia, 'Liberation Serif', serif"
+  @set_font(size)
   @pen.text_align = :center
   @pen.text_baseline = :middle
   @pen.fill_style = color
   @pen.fill_text(text, x, y)
+}
+
+// Writes along a circle around the origin, and keeps the letters upright on its lower half.
+pub fn Brush.curved_label(self, text: Str, radius: F64, angle: F64, color: Str, size: Int = 22) {
+  @set_font(size)
+  direction = if angle.sin() > 0.0 { -1.0 } else { 1.0 }
+  var along = @pen.measure_text(text).width / -2.0
+  for letter in text.chars {
+    width = @pen.measure_text("{letter}").width
+    turn = angle + direction * ((along + width / 2.0) / radius + tau / 4.0)
+    @at(0.0, 0.0, () => @label("{letter}", 0.0, -direction * radius, color, size: size), turn: turn)
+    along += width
+  }
 }
 
 // Draws with the origin moved to x and y.
@@ -87,6 +109,10 @@ pub fn Brush.inside(self, outline: Str, draw: fn()) {
   @pen.clip(Path2D(outline), :nonzero)
   draw()
   @pen.restore()
+}
+
+fn Brush.set_font(self, size: Int) {
+  @pen.font = "italic {size}px 'Iowan Old Style', Palatino, Georgia, 'Liberation Serif', serif"
 }
 
 fn Brush.set_stroke(self, color: Str, width: F64) {

@@ -1,13 +1,28 @@
 // The words under the picture, which tell the same story.
+import ../rules/pearl { Ring }
 import ../rules/story { Detail }
+import ../script/objections
+import ../script/scenes
 import ../script/wording
 import ../session
 
-live title = match session.stage {
+live title: Text = match session.stage {
   :picnic => "As it happened"
   :composing(_) | :challenged(_) => "As you’re telling it"
   :comparing(_) => "As Edie corrects it"
-  else => "As you remember it"
+  :told | :arrival => "As you remember it"
+  :sliced => title_of(session.ring)
+}
+
+fn title_of(ring: Ring) -> Text {
+  match ring {
+    :core => "As Edie saw it"
+    :telling(occasion) => {
+      names = occasion.audience().map(listener => scenes.name(listener)).join(" and ")
+      "As you told it {objections.recalled(occasion)}, to {names}"
+    }
+    :skin => "As you remember it"
+  }
 }
 
 pub view Caption() {

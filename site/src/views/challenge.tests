@@ -9,8 +9,7 @@ fn interrupted_wedding() -> BrowserTab {
   tell_and_go_on(tab, [])
   tell_and_go_on(tab, ["Rain"])
   tell_and_go_on(tab, ["Rain", "A dare"])
-  expect tab.texts(css(".audience"))
-    == ["Robin heard it in the tent. Sam heard it on the first date."]
+  expect tab.texts(css(".aside")) == ["Robin heard it in the tent. Sam heard it on the first date."]
   tab.click("A dare")
   tab.click("Tell it this way")
   tab

@@ -30,7 +30,7 @@ pub view Composer(occasion: Occasion, draft: Story) {
   <Heading age={occasion.age} title={@scene.title}/>
   <p>{@scene.setting}</p>
   <Speech speaker={scenes.name(occasion.asker)} words={@scene.request}/>
-  <p class="audience">{occasion.audience().map(familiarity).join(" ")}</p>
+  <p class="aside">{occasion.audience().map(familiarity).join(" ")}</p>
   <div class="details">
     for detail in Detail.all {
       <div

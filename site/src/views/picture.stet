@@ -1,6 +1,7 @@
 // The canvas, and the loop that keeps it painted.
 import browser
 import ../art/brush { Brush }
+import ../art/slice
 import ../art/theater { Theater }
 import ../script/wording
 import ../session
@@ -16,7 +17,7 @@ fn animate(canvas: HTMLCanvasElement) {
     last_frame = now
     scene.follow(session.game, session.shown, step)
     fit_to_screen(canvas, brush)
-    scene.draw(brush, session.game, time)
+    scene.draw(brush, session.game, session.ring, time)
   }
 }
 
@@ -32,12 +33,21 @@ fn fit_to_screen(canvas: HTMLCanvasElement, brush: Brush) {
   brush.pen.set_transform(scale, 0, 0, scale, 0, 0)
 }
 
+fn point_at_pearl(event: PointerEvent) {
+  if session.stage != :sliced { return }
+  scale = theater.width / event.width
+  session.look_at(slice.ring_at(event.x * scale, event.y * scale) else return)
+}
+
 pub view Picture() {
   <canvas
     width="960"
     height="720"
     role="img"
     aria-label="A drawing of this story: {wording.in_full(session.shown)}"
+    class.sliced={session.stage == :sliced}
+    on.pointerdown={point_at_pearl(event)}
+    on.pointermove={point_at_pearl(event)}
     on.mount={await animate(element)}
   ></canvas>
 }

@@ -1,0 +1,39 @@
+import test_tabs { css }
+import ../playing { point_at_picture, slice_the_pearl }
+
+with test_tabs
+
+test "the table sets each layer between Edie's version and yours" {
+  tab = slice_the_pearl()
+  tab.click("30")
+  expect tab.texts(css("tbody tr")) == [
+    "Why Envy A dare Wasps",
+    "Who Me Me Both of us",
+    "The cake Flung Dropped Flung",
+    "Your answer Blamed Colin Blamed Colin Blamed Colin",
+    "The ending Howling Rain Rain",
+  ]
+  expect tab.texts(css("h3")) == ["As you told it at the wedding, to Robin and Sam"]
+  expect tab.has_text(css(".story"), "so I ran off with the cake")
+  expect tab.has_text(css(".epilogue"), "you kept some of it")
+}
+
+test "pointing at a ring chooses it, and pointing beside the pearl keeps the choice" {
+  tab = slice_the_pearl()
+  chosen = css("[role=tab][aria-selected=true]")
+  expect tab.texts(chosen) == ["You"]
+  point_at_picture(tab, 550.0, 474.0)
+  expect tab.texts(chosen) == ["21"]
+  point_at_picture(tab, 480.0, 474.0)
+  point_at_picture(tab, 900.0, 650.0)
+  expect tab.texts(chosen) == ["Edie"]
+  expect tab.texts(css(".story")) == [wording.in_full(story.original)]
+}
+
+test "a second life starts with nothing told" {
+  tab = slice_the_pearl()
+  tab.click("Be twelve again")
+  tab.click("Grow up")
+  expect tab.is_visible("Robin has never heard it.")
+  expect tab.texts(css(".story")) == [wording.in_full(story.original)]
+}
