@@ -30,6 +30,13 @@ main {
 main > header { grid-column: 1 / -1; display: flex; align-items: center; gap: 0.5rem 2rem }
 h1 { font: italic 1.5rem var(--serif); letter-spacing: 0; white-space: nowrap; background: var(--nacre); background-clip: text; color: transparent }
 
+.years { flex: 1; display: flex; margin: 0; padding: 0; list-style: none; font-size: 0.68rem; line-height: 1; color: var(--faint); background: linear-gradient(var(--edge) 0 0) center 0.32rem / 90% 1px no-repeat }
+.years li { flex: 1; display: grid; justify-items: center; gap: 0.3rem; margin: 0 }
+.years li::before { content: ""; box-sizing: border-box; width: 0.7rem; height: 0.7rem; border: 1px solid #6d6382; border-radius: 50%; background: var(--night) }
+.years .past::before { border: 0; background: var(--nacre) }
+.years [aria-current="step"] { color: var(--gold) }
+.years [aria-current="step"]::before { border: 0; background: var(--gold); box-shadow: 0 0 0.6rem var(--gold) }
+
 figure { margin: 0 }
 canvas { display: block; width: 100%; width: round(down, 100%, 4px); height: auto; aspect-ratio: 4 / 3; border-radius: 1rem }
 figcaption { margin-top: 0.9rem; color: inherit }
@@ -127,8 +134,10 @@ canvas.sliced { cursor: crosshair; touch-action: pan-y }
 /* On a phone the picture stays in view above the choices, so that each one can be seen to work. */
 @media (width < 56rem) {
   main { grid-template-columns: minmax(0, 36rem); gap: 0.8rem; padding: 0.75rem 1rem 2rem }
+  main > header { flex-wrap: wrap; justify-content: space-between }
+  .years { flex-basis: 100%; order: 1 }
   figure { display: contents }
-  figcaption { margin: 0; padding-bottom: 0.8rem; border-bottom: 1px solid var(--edge) }
+  figcaption { min-height: 10.6rem; margin: 0; padding-bottom: 0.8rem; border-bottom: 1px solid var(--edge) }
   .story { font-size: 1rem }
   .detail { grid-template-columns: 3.6rem repeat(3, minmax(0, 1fr)) }
   .version { font-size: 0.92rem }

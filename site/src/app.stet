@@ -1,21 +1,24 @@
+import widgets/dialog
 import ./session
 import ./views/aftermath { Aftermath }
 import ./views/caption { Caption }
 import ./views/challenge { Challenge }
 import ./views/composer { Composer }
 import ./views/ending { Ending }
+import ./views/masthead { Masthead }
 import ./views/picture { Picture }
 import ./views/prologue { Prologue }
 import ./views/visit { Arrival, Comparison }
 
 view Page() {
   <main id="top" class="dark">
-    <header><h1>"The Pearl You Made"</h1></header>
+    <Masthead/>
     <figure>
       <Picture/>
       <Caption/>
     </figure>
     <section class="chapter" aria-labelledby="chapter" tabindex="-1"><Chapter/></section>
+    <dialog.ConfirmDialog/>
   </main>
 }
 

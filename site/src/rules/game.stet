@@ -4,7 +4,7 @@ import json { Json }
 import ./feel
 import ./life { Life }
 import ./listeners
-import ./occasion { Listener, Occasion }
+import ./occasion { Listener, Occasion, age_at_picnic, age_at_visit }
 import ./story { Detail, Polish, Story }
 
 pub type Stage =
@@ -37,6 +37,10 @@ pub fn Game.occasion(self) -> Occasion? {
     :told => Occasion.all[@life.layers.size - 1]
     :picnic | :arrival | :comparing(_) | :sliced => none
   }
+}
+
+pub fn Game.age(self) -> Int {
+  if @stage == :picnic { age_at_picnic } else { @occasion()?.age else age_at_visit }
 }
 
 // The story that's being told, or else the one that was told last.

@@ -17,7 +17,7 @@ pub view Aftermath(occasion: Occasion) {
     "Only words so far. Tell it next time, and it will set."
   }
 
-  <Heading age={occasion.age} title={scenes.scene(occasion).title}/>
+  <Heading title={scenes.scene(occasion).title}/>
   <p class="reaction">{reactions.reaction(occasion, @layer.told).text}</p>
   <ul class="changes">
     for detail in Detail.all {

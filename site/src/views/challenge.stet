@@ -9,7 +9,7 @@ import ../session
 import ./chapter { GoOn, Heading, Speech }
 
 pub view Challenge(occasion: Occasion, draft: Story) {
-  <Heading age={occasion.age} title={scenes.scene(occasion).title}/>
+  <Heading title={scenes.scene(occasion).title}/>
   for listener in occasion.audience() { <Objections listener={listener} draft={draft}/> }
   if listeners.is_disputed(session.life, draft) {
     <footer>

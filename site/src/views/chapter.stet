@@ -1,9 +1,10 @@
 // The parts that every stage of the game has: a heading, and a button that leads to the next.
+import widgets/dialog
 import ../session
 
-pub view Heading(age: Int, title: Str) {
+pub view Heading(title: Str) {
   <hgroup>
-    <p>"Age {age}"</p>
+    <p>"Age {session.game.age()}"</p>
     <h2 id="chapter" tabindex="-1">{title}</h2>
   </hgroup>
 }
@@ -20,6 +21,25 @@ action go_on() {
   restart if running
 
   session.play(:go_on)
+  await show_heading()
+}
+
+pub action start_over() {
+  skip if running
+
+  is_sure = await dialog.confirm(
+    "Go back to being twelve?",
+    detail: "Everything that you’ve told will be untold.",
+    accept: "Go back to the picnic",
+    decline: "Keep this life",
+  )
+
+  if not is_sure { return }
+  session.start_over()
+  await show_heading()
+}
+
+fn show_heading() {
   await next_draw()
   Window.focus("chapter")
   Window.scroll_to("top")

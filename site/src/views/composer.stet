@@ -27,7 +27,7 @@ pub view Composer(occasion: Occasion, draft: Story) {
   live scene = scenes.scene(occasion)
   live stretches = feel.stretches_left(session.life, draft)
 
-  <Heading age={occasion.age} title={@scene.title}/>
+  <Heading title={@scene.title}/>
   <p>{@scene.setting}</p>
   <Speech speaker={scenes.name(occasion.asker)} words={@scene.request}/>
   <p class="aside">{occasion.audience().map(familiarity).join(" ")}</p>

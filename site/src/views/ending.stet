@@ -2,7 +2,6 @@
 import fields
 import extra/data_table
 import widgets/tabs
-import ../rules/occasion { age_at_visit }
 import ../rules/pearl { Ring }
 import ../rules/story { Detail }
 import ../script/scenes
@@ -36,7 +35,7 @@ pub view Ending() {
   ]
   live table = data_table.table(Detail.all.map(row_for), row => row.detail, @columns)
 
-  <Heading age={age_at_visit} title="The pearl you made"/>
+  <Heading title="The pearl you made"/>
   <p class="epilogue">{witness.epilogue(session.life.memory())}</p>
   <p class="aside">"Each ring is a telling. Point at one, or choose an age."</p>
   <tabs.Tabs
@@ -62,5 +61,5 @@ pub view Ending() {
       class="comparison"
     />
   </tabs.Panel>
-  <button class="primary go-on" on.click={session.start_over()}>"Be twelve again"</button>
+  <button class="primary go-on" on.click={chapter.start_over()}>"Be twelve again"</button>
 }

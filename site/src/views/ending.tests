@@ -33,6 +33,7 @@ test "pointing at a ring chooses it, and pointing beside the pearl keeps the cho
 test "a second life starts with nothing told" {
   tab = slice_the_pearl()
   tab.click("Be twelve again")
+  tab.click("Go back to the picnic")
   tab.click("Grow up")
   expect tab.is_visible("Robin has never heard it.")
   expect tab.texts(css(".story")) == [wording.in_full(story.original)]

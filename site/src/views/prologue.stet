@@ -1,11 +1,10 @@
-import ../rules/occasion { age_at_picnic }
 import ./chapter { GoOn, Heading }
 
 pub view Prologue() {
-  <Heading age={age_at_picnic} title="The grit"/>
+  <Heading title="The grit"/>
   <p>
     "It took about four seconds. Edie’s brother Colin, who is seven, will be shut in the car "
-    "for it. Nobody has looked at your hands yet."
+    "for it. No grown-up thinks to look at your hands."
   </p>
   <p>
     "You will be asked for this story eight times in your life, and you don’t have to tell it "

@@ -1,5 +1,4 @@
 // Edie visits, and sets her afternoon beside yours, a detail at a time.
-import ../rules/occasion { age_at_visit }
 import ../rules/story { Detail, original }
 import ../script/witness
 import ../script/wording
@@ -7,7 +6,7 @@ import ../session
 import ./chapter { GoOn, Heading, Speech }
 
 pub view Arrival() {
-  <Heading age={age_at_visit} title="The other witness"/>
+  <Heading title="The other witness"/>
   <p>
     "There’s a small old woman on the step, with a cake tin. She still wears her hair in braids. "
     "You haven’t seen her for seventy years, and she has never told the story to anyone."
@@ -23,7 +22,7 @@ pub view Arrival() {
 pub view Comparison(detail: Detail) {
   live memory = session.life.memory()
 
-  <Heading age={age_at_visit} title="The other witness"/>
+  <Heading title="The other witness"/>
   <div class="reply" aria-live="polite">
     <Speech key={detail} speaker="Edie" words={witness.reply(detail, @memory.at(detail))}/>
   </div>
