@@ -145,5 +145,6 @@ canvas.sliced { cursor: crosshair; touch-action: pan-y }
 
 @media (width < 56rem) and (aspect-ratio < 3 / 4) {
   canvas { position: sticky; top: 0; z-index: 1; box-shadow: 0 -0.5rem 0 0.8rem var(--night) }
+  .chapter button { scroll-margin-top: 75vw }
   main > header { position: relative; z-index: 2 }
 }

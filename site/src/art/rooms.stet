@@ -32,7 +32,7 @@ fn draw_tent(brush: Brush, people: fn()) {
   people()
   brush.shape("M220 250 q10 -62 130 -56 t112 56Z", "#35597e")
   brush.shape("M500 250 q0 -62 116 -56 t126 56Z", "#8c3b3b")
-  brush.shape("M468 196 L420 20 H540 L492 196Z", "#fff3c028")
+  brush.shape("M468 196 L408 -30 H552 L492 196Z", "#fff3c028")
   brush.shape("M466 196 h28 l-6 14 v40 h-16 v-40Z", "#c9ccd2")
 }
 

@@ -12,6 +12,10 @@ pub table name(listener: Listener) -> Str {
   :wren   => "Wren"
 }
 
+pub fn audience_names(occasion: Occasion) -> Text {
+  occasion.audience().map(listener => name(listener)).join(" and ")
+}
+
 pub fn scene(occasion: Occasion) -> Scene {
   match occasion {
     :tent => Scene {

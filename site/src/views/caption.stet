@@ -17,10 +17,8 @@ live title: Text = match session.stage {
 fn title_of(ring: Ring) -> Text {
   match ring {
     :core => "As Edie saw it"
-    :telling(occasion) => {
-      names = occasion.audience().map(listener => scenes.name(listener)).join(" and ")
-      "As you told it {objections.recalled(occasion)}, to {names}"
-    }
+    :telling(occasion) =>
+      "As told to {scenes.audience_names(occasion)} {objections.recalled(occasion)}"
     :skin => "As you remember it"
   }
 }

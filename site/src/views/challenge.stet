@@ -10,6 +10,7 @@ import ./chapter { GoOn, Heading, Speech }
 
 pub view Challenge(occasion: Occasion, draft: Story) {
   <Heading title={scenes.scene(occasion).title}/>
+  <p class="aside">{scenes.scene(occasion).hint}</p>
   for listener in occasion.audience() { <Objections listener={listener} draft={draft}/> }
   if listeners.is_disputed(session.life, draft) {
     <footer>

@@ -13,7 +13,7 @@ test "the table sets each layer between Edie's version and yours" {
     "Your answer Blamed Colin Blamed Colin Blamed Colin",
     "The ending Howling Rain Rain",
   ]
-  expect tab.texts(css("h3")) == ["As you told it at the wedding, to Robin and Sam"]
+  expect tab.texts(css("h3")) == ["As told to Robin and Sam at the wedding"]
   expect tab.has_text(css(".story"), "so I ran off with the cake")
   expect tab.has_text(css(".epilogue"), "you kept some of it")
 }

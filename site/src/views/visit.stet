@@ -41,5 +41,10 @@ pub view Comparison(detail: Detail) {
       </dd>
     }
   </dl>
-  <GoOn label={if detail == :ending { "Slice the pearl" } else { "Go on" }}/>
+  if detail == :ending {
+    <GoOn label="Slice the pearl"/>
+  } else {
+    // It's still the same conversation, so the focus and the scroll stay where they are.
+    <button class="primary go-on" on.click={session.play(:go_on)}>"Go on"</button>
+  }
 }
