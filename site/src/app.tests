@@ -87,3 +87,41 @@ test "going on by the keyboard moves the focus to the new heading" {
   tab.press_in("Tell it this way", "enter")
   expect tab.is_visible("Let the years pass") and tab.is_focused(css("h2"))
 }
+
+test "a whole life can be polished on a phone, until nothing else is remembered" {
+  set_time_limit(240s)
+  tab = start()
+  tab.resize(360, 740)
+  tellings = [
+    "Rain,Kept quiet",
+    "Rain,Kept quiet,A dare,Both of us",
+    "A dare,Both of us,Hand up,Dropped",
+    "Hand up,Dropped,Colin",
+    "Colin,Chipped",
+    "Chipped,Wasps",
+    "Wasps,Laughter",
+  ]
+
+  for versions in tellings {
+    expect not tab.overflows_horizontally(css("html"))
+    tell_and_go_on(tab, versions.split(',').list())
+  }
+
+  tell(tab, ["Laughter"])
+  expect tab.texts(css(".sting")) == ["The memory stings 0 out of 10."]
+  tab.click("Let the years pass")
+  tab.click("Tell her the truth")
+  for _ in 0..4 { tab.click("Go on") }
+  tab.click("Slice the pearl")
+  expect not tab.overflows_horizontally(css("html"))
+  expect tab.texts(css(".story")) == [
+    "It was Edie’s birthday picnic, down by the river. Wasps came swarming after the icing, "
+      + "so little Colin moved the cake, and a corner broke off. When her mother asked who did it, "
+      + "I put up my hand. Then everybody laughed, and we stayed till sunset.",
+  ]
+}
+
+test "the page survives someone pressing things at random" {
+  set_time_limit(240s)
+  start().run_random_steps(60)
+}

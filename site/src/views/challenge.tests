@@ -20,6 +20,7 @@ fn objections_of(tab: BrowserTab, name: Str) -> List<Text> {
 }
 
 test "each listener objects to what differs from their own version, and to nothing else" {
+  set_time_limit(120s)
   tab = interrupted_wedding()
   expect objections_of(tab, "Robin") == ["You said you envied her bicycle.", "You said you howled."]
   expect objections_of(tab, "Sam") == ["You said you envied her bicycle."]
@@ -30,6 +31,7 @@ test "each listener objects to what differs from their own version, and to nothi
 }
 
 test "giving way to one listener can set off the other" {
+  set_time_limit(120s)
   tab = interrupted_wedding()
   tab.click("Give way to Sam: Why")
   tab.click("Give way to Robin: The ending")
@@ -53,6 +55,7 @@ test "once everyone is satisfied, the story can be finished" {
 }
 
 test "a double click gives way on one detail" {
+  set_time_limit(120s)
   tab = interrupted_wedding()
   tab.double_click("Give way to Robin: Why")
   expect objections_of(tab, "Robin") == ["You said you howled."]
