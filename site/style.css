@@ -19,7 +19,9 @@
 /* The picture is as large as it can be while its caption still fits in the window. */
 main {
   display: grid;
-  grid-template-columns: minmax(0, clamp(30rem, (100dvh - 14rem) * 4 / 3, 64rem)) minmax(25rem, 30rem);
+  grid-template-columns:
+    minmax(0, clamp(30rem, (100dvh - 14rem) * 4 / 3, 64rem))
+    clamp(23rem, 37.5vw, 30rem);
   justify-content: center;
   gap: 1rem 2.5rem;
   padding: 1rem 1.75rem;
@@ -28,20 +30,70 @@ main {
 }
 
 main > header { grid-column: 1 / -1; display: flex; align-items: center; gap: 0.5rem 2rem }
-h1 { font: italic 1.5rem var(--serif); letter-spacing: 0; white-space: nowrap; background: var(--nacre); background-clip: text; color: transparent }
 
-.years { flex: 1; display: flex; margin: 0; padding: 0; list-style: none; font-size: 0.68rem; line-height: 1; color: var(--faint); background: linear-gradient(var(--edge) 0 0) center 0.32rem / 90% 1px no-repeat }
+h1 {
+  font: italic 1.5rem var(--serif);
+  letter-spacing: 0;
+  white-space: nowrap;
+  background: var(--nacre);
+  background-clip: text;
+  color: transparent;
+}
+
+.years {
+  flex: 1;
+  display: flex;
+  margin: 0;
+  padding: 0;
+  list-style: none;
+  font-size: 0.68rem;
+  line-height: 1;
+  color: var(--faint);
+  background: linear-gradient(var(--edge) 0 0) center 0.32rem / 90% 1px no-repeat;
+}
+
 .years li { flex: 1; display: grid; justify-items: center; gap: 0.3rem; margin: 0 }
-.years li::before { content: ""; box-sizing: border-box; width: 0.7rem; height: 0.7rem; border: 1px solid #6d6382; border-radius: 50%; background: var(--night) }
+
+.years li::before {
+  content: "";
+  box-sizing: border-box;
+  width: 0.7rem;
+  height: 0.7rem;
+  border: 1px solid #6d6382;
+  border-radius: 50%;
+  background: var(--night);
+}
+
 .years .past::before { border: 0; background: var(--nacre) }
 .years [aria-current="step"] { color: var(--gold) }
-.years [aria-current="step"]::before { border: 0; background: var(--gold); box-shadow: 0 0 0.6rem var(--gold) }
+
+.years [aria-current="step"]::before {
+  border: 0;
+  background: var(--gold);
+  box-shadow: 0 0 0.6rem var(--gold);
+}
 
 figure { margin: 0 }
-canvas { display: block; width: 100%; width: round(down, 100%, 4px); height: auto; aspect-ratio: 4 / 3; border-radius: 1rem }
+
+canvas {
+  display: block;
+  width: 100%;
+  width: round(down, 100%, 4px);  /* A whole number of pixels each way keeps it sharp. */
+  height: auto;
+  aspect-ratio: 4 / 3;
+  border-radius: 1rem;
+}
+
 figcaption { margin-top: 0.9rem; color: inherit }
 .story { margin-top: 0.3rem; font: 1.12rem / 1.42 var(--serif) }
-.story mark { padding: 0; background: none; color: var(--gold); text-decoration: underline dotted; text-underline-offset: 0.2em }
+
+.story mark {
+  padding: 0;
+  background: none;
+  color: var(--gold);
+  text-decoration: underline dotted;
+  text-underline-offset: 0.2em;
+}
 
 h3, .chapter hgroup p, cite, dt, .detail > span {
   font: 600 0.68rem / 1.3 var(--font-sans);
@@ -52,7 +104,14 @@ h3, .chapter hgroup p, cite, dt, .detail > span {
 
 /* The column of words and choices */
 
-.chapter { display: flex; flex-direction: column; gap: clamp(0.7rem, 4dvh - 1.1rem, 1.3rem); min-width: 0; outline: none }
+.chapter {
+  display: flex;
+  flex-direction: column;
+  gap: clamp(0.7rem, 4dvh - 1.1rem, 1.3rem);
+  min-width: 0;
+  outline: none;
+}
+
 .chapter > p, .rules { margin: 0; font: 1.1rem / 1.42 var(--serif) }
 .chapter > .reaction { font-size: 1.35rem }
 .chapter h2 { margin: 0; font: 2rem / 1.1 var(--serif); outline: none }
@@ -60,10 +119,28 @@ h3, .chapter hgroup p, cite, dt, .detail > span {
 blockquote { margin: 0; padding: 0 0 0 0.9rem; border-left: 2px solid var(--gold); color: inherit }
 blockquote p { margin: 0; font: italic 1.2rem / 1.3 var(--serif) }
 
-.rules { display: grid; gap: 0.6rem; margin: 0; padding: 1rem 0 1rem 1.2rem; border-block: 1px solid var(--edge) }
+.rules {
+  display: grid;
+  gap: 0.6rem;
+  margin: 0;
+  padding: 1rem 0 1rem 1.2rem;
+  border-block: 1px solid var(--edge);
+}
+
 .rules strong { color: var(--gold); font-weight: inherit }
 
-.go-on { flex: none; align-self: start; height: 2.75rem; padding: 0 1.5rem; border: 0; border-radius: 2rem; background: var(--nacre); color: var(--night); font: 600 1.1rem var(--serif) }
+.go-on {
+  flex: none;
+  align-self: start;
+  height: 2.75rem;
+  padding: 0 1.5rem;
+  border: 0;
+  border-radius: 2rem;
+  background: var(--nacre);
+  color: var(--night);
+  font: 600 1.1rem var(--serif);
+}
+
 .go-on:hover { box-shadow: 0 0 1.4rem #e6dcff55 }
 .chapter > footer { display: flex; align-items: center; gap: 1rem }
 .chapter > footer p, .chapter > .aside { font: 0.85rem var(--font-sans); color: var(--faint) }
@@ -71,19 +148,62 @@ blockquote p { margin: 0; font: italic 1.2rem / 1.3 var(--serif) }
 /* Choosing a version of each detail */
 
 .details { margin-inline: -0.5rem }
-.detail { display: grid; grid-template-columns: 4.2rem repeat(3, minmax(0, 1fr)); align-items: center; gap: 0.25rem 0.35rem; padding: 0.25rem 0.5rem }
-.detail.minded { margin-block: 0.2rem; padding-block: 0.45rem 0.3rem; border-radius: 0.8rem; background: #282235 }
+
+.detail {
+  display: grid;
+  grid-template-columns: 4.2rem repeat(3, minmax(0, 1fr));
+  align-items: center;
+  gap: 0.25rem 0.35rem;
+  padding: 0.25rem 0.5rem;
+}
+
+.detail.minded {
+  margin-block: 0.2rem;
+  padding-block: 0.45rem 0.3rem;
+  border-radius: 0.8rem;
+  background: #282235;
+}
+
 .hint { grid-column: 2 / -1; font: italic 1rem / 1.3 var(--serif); color: var(--rose) }
 
-.version { display: flex; flex-direction: column; gap: 0; height: auto; min-height: 2.9rem; padding: 0.2rem; border: 1px solid #6d6382; border-radius: 0.6rem; background: none; box-shadow: none; color: inherit; font: 1.02rem / 1.2 var(--serif); white-space: normal }
+.version {
+  display: flex;
+  flex-direction: column;
+  gap: 0;
+  height: auto;
+  min-height: 2.9rem;
+  padding: 0.2rem;
+  border: 1px solid #6d6382;
+  border-radius: 0.6rem;
+  background: none;
+  box-shadow: none;
+  color: inherit;
+  font: 1.02rem / 1.2 var(--serif);
+  white-space: normal;
+}
+
 .version small { font: 0.68rem var(--font-sans); color: inherit; opacity: 0.75 }
 .version.stretch { border-style: dashed }
 .version.rehearsed { border-color: var(--gold); color: var(--gold) }
 .version:enabled:hover { border-color: var(--paper) }
 .version:disabled { border-color: var(--edge); opacity: 0.5 }
-.version[aria-pressed="true"] { border-color: transparent; background: var(--gold); color: var(--night) }
+
+.version[aria-pressed="true"] {
+  border-color: transparent;
+  background: var(--gold);
+  color: var(--night);
+}
+
 .version.remembered[aria-pressed="true"] { background: var(--paper) }
-.smudge { width: 55%; height: 0.5rem; margin-block: 0.36rem; border-radius: 50%; background: var(--faint); filter: blur(4px) }
+
+.smudge {
+  width: 55%;
+  height: 0.5rem;
+  margin-block: 0.36rem;
+  border-radius: 50%;
+  background: var(--faint);
+  filter: blur(4px);
+}
 
 /* Being contradicted */
 
@@ -93,11 +213,29 @@ blockquote p { margin: 0; font: italic 1.2rem / 1.3 var(--serif) }
 
 /* What a telling changed */
 
-.changes { display: grid; gap: 0.6rem; margin: 0; padding: 0; list-style: none; color: var(--faint) }
+.changes {
+  display: grid;
+  gap: 0.6rem;
+  margin: 0;
+  padding: 0;
+  list-style: none;
+  color: var(--faint);
+}
+
 .changes:empty { display: none }
 .changes li { position: relative; padding-left: 1.9rem }
 .changes strong { display: block; font: 1.1rem var(--serif); color: var(--gold) }
-.changes li::before { content: ""; position: absolute; inset: 0.5rem auto auto 0; width: 1.1rem; height: 1.1rem; border: 1px dashed var(--gold); border-radius: 50% }
+
+.changes li::before {
+  content: "";
+  position: absolute;
+  inset: 0.5rem auto auto 0;
+  width: 1.1rem;
+  height: 1.1rem;
+  border: 1px dashed var(--gold);
+  border-radius: 50%;
+}
+
 .changes .set strong { color: var(--paper) }
 .changes .set::before { border: 0; background: var(--nacre); box-shadow: 0 0 0.7rem #e6dcff80 }
 
@@ -108,7 +246,17 @@ blockquote p { margin: 0; font: italic 1.2rem / 1.3 var(--serif) }
 
 .reply { min-height: 7rem }
 .reply p { font-size: 1.35rem }
-.verdicts { display: grid; grid-template-columns: 7rem 1fr; align-items: baseline; gap: 0.6rem; margin: 0; padding-block: 1rem; border-block: 1px solid var(--edge) }
+
+.verdicts {
+  display: grid;
+  grid-template-columns: 7rem 1fr;
+  align-items: baseline;
+  gap: 0.6rem;
+  margin: 0;
+  padding-block: 1rem;
+  border-block: 1px solid var(--edge);
+}
+
 .verdicts dd { margin: 0; font: 1.15rem var(--serif) }
 .verdicts del { margin-right: 0.4rem; background: none; color: var(--faint) }
 .verdicts ins { background: none; color: var(--gold); text-decoration: none }
@@ -137,7 +285,14 @@ canvas.sliced { cursor: crosshair; touch-action: pan-y }
   main > header { flex-wrap: wrap; justify-content: space-between }
   .years { flex-basis: 100%; order: 1 }
   figure { display: contents }
-  figcaption { min-height: 10.6rem; margin: 0; padding-bottom: 0.8rem; border-bottom: 1px solid var(--edge) }
+
+  figcaption {
+    min-height: 10.6rem;
+    margin: 0;
+    padding-bottom: 0.8rem;
+    border-bottom: 1px solid var(--edge);
+  }
+
   .story { font-size: 1rem }
   .detail { grid-template-columns: 3.6rem repeat(3, minmax(0, 1fr)) }
   .version { font-size: 0.92rem }
