@@ -18,6 +18,13 @@ pub type Life { pub readonly layers: List<Layer> }
         or (now == @layers[i].told.at(detail) and now == @layers[i - 1].told.at(detail))
     }
   }
+  // And what was told twice running is always remembered.
+  claim every i in 1..@layers.size {
+    every detail in Detail.all {
+      told = @layers[i].told.at(detail)
+      if told == @layers[i - 1].told.at(detail) { @layers[i].remembered.at(detail) == told }
+    }
+  }
 
 pub Life is Json
 
