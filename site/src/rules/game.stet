@@ -56,6 +56,42 @@ pub fn Game.play(edit self, move: Move) {
   claim @life.layers[..old @life.layers.size] == old @life.layers
   claim move == :go_on or @life.layers == old @life.layers
 
+  // A choice that's on offer changes that one detail of the draft, and any other does nothing.
+  claim if move is :choose(detail, polish) {
+    if old @stage is :composing(draft) and feel.can_choose(old @life, draft, detail, polish) {
+      @stage == :composing(draft.changed(detail, polish))
+    } else {
+      @stage == old @stage
+    }
+  }
+
+  // Giving way takes one detail, exactly as it was heard, from someone in the room.
+  claim if move is :give_way(listener, detail) {
+    if old @stage is :challenged(draft) and version_in_room(old @life, listener) is some(heard) {
+      @stage == :challenged(draft.changed(detail, heard.at(detail)))
+    } else {
+      @stage == old @stage
+    }
+  }
+
+  // A telling is interrupted just when someone who's there last heard something else, and then only
+  // once. Otherwise it's recorded, exactly as it was drafted. Nothing else is ever recorded.
+  claim if move == :go_on {
+    match old @stage {
+      :composing(draft) if is_contradicted(old @life, draft) =>
+        @stage == :challenged(draft) and @life == old @life
+      :composing(draft) | :challenged(draft) => @stage == :told
+        and @life.layers.size == old @life.layers.size + 1
+        and @life.last_told() == draft
+      else => @life == old @life
+    }
+  }
+
+  // Each new draft starts from the memory.
+  claim if move == :go_on and old @stage is :picnic | :told {
+    @stage == if @life.layers.size < 8 { :composing(@life.memory()) } else { :arrival }
+  }
+
   match move {
     :go_on => @go_on()
     :choose(detail, polish) => @choose(detail, polish)
@@ -64,20 +100,6 @@ pub fn Game.play(edit self, move: Move) {
 }
 
 fn Game.go_on(edit self) {
-  // A telling is interrupted just when someone who's there last heard something else.
-  claim if old @stage is :composing(draft) {
-    (@stage is :challenged(_)) == any listener in Listener.all {
-      Occasion.all[old @life.layers.size].is_heard_by(listener)
-        and listeners.last_hearing(old @life, listener) is some(heard)
-        and heard.story != draft
-    }
-  }
-
-  // What's recorded is the draft, exactly.
-  claim if @stage == :told and old @stage is :composing(draft) | :challenged(draft) {
-    @life.layers.size == old @life.layers.size + 1 and @life.last_told() == draft
-  }
-
   @stage = match @stage {
     :composing(draft) if listeners.is_disputed(@life, draft) => :challenged(draft)
     :composing(draft) | :challenged(draft) => {
@@ -105,4 +127,17 @@ fn Game.give_way(edit self, listener: Listener, detail: Detail) {
   if @occasion()?.is_heard_by(listener) != true { return }
   heard = listeners.last_hearing(@life, listener) else return
   @stage = :challenged(draft.changed(detail, heard.story.at(detail)))
+}
+
+// The story as a listener last heard it, if they're at the occasion that's under way.
+spec fn version_in_room(life: Life, listener: Listener) -> Story? {
+  occasion = try Occasion.all.get(life.layers.size)
+  if listener != occasion.asker and occasion.guest != listener { return none }
+  listeners.last_hearing(life, listener)?.story
+}
+
+spec fn is_contradicted(life: Life, draft: Story) -> Bool {
+  any listener in Listener.all {
+    version_in_room(life, listener) is some(heard) and heard != draft
+  }
 }
