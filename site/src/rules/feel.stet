@@ -10,6 +10,10 @@ pub type Feel = remembered | rehearsed | stretch | too_far | forgotten
 
 pub fn feel_of(life: Life, detail: Detail, polish: Polish) -> Feel {
   claim (result == :remembered) == (life.memory().at(detail) == polish)
+  claim (result == :stretch) == is_stretch(life, detail, polish)
+  claim (result is :remembered | :rehearsed) == is_familiar(life, detail, polish)
+  claim (result == :forgotten)
+    == (Int(polish) < Int(life.memory().at(detail)) and not is_familiar(life, detail, polish))
 
   steps = Int(polish) - Int(life.memory().at(detail))
   if steps == 0 { return :remembered }
@@ -19,6 +23,8 @@ pub fn feel_of(life: Life, detail: Detail, polish: Polish) -> Feel {
 }
 
 pub fn stretches_left(life: Life, draft: Story) -> Int {
+  claim result == 2 - stretches_in(life, draft)
+
   used = Detail.all.count(detail => feel_of(life, detail, draft.at(detail)) == :stretch)
   stretches_per_telling - used
 }
@@ -34,6 +40,11 @@ pub fn can_choose(life: Life, draft: Story, detail: Detail, polish: Polish) -> B
     0 <= Int(polish) - Int(life.memory().at(detail)) <= 1
   }
 
+  // That step is on offer just when it leaves the draft with at most two stretches.
+  claim if is_stretch(life, detail, polish) {
+    result == (stretches_in(life, draft.changed(detail, polish)) <= 2)
+  }
+
   match feel_of(life, detail, polish) {
     :remembered | :rehearsed => true
     :stretch => stretches_left(life, draft.changed(detail, polish)) >= 0
@@ -41,7 +52,30 @@ pub fn can_choose(life: Life, draft: Story, detail: Detail, polish: Polish) -> B
   }
 }
 
+// Whether the teller could have come to this draft by their own choices.
+pub fn can_compose(life: Life, draft: Story) -> Bool {
+  claim result
+    == (stretches_in(life, draft) <= 2 and every detail in Detail.all {
+      is_familiar(life, detail, draft.at(detail)) or is_stretch(life, detail, draft.at(detail))
+    })
+
+  Detail.all.all(detail => can_choose(life, draft, detail, draft.at(detail)))
+}
+
 // How much a memory hurts, which is a point for each step of polish that it lacks.
 pub fn sting(memory: Story) -> Int {
   Detail.all.sum(detail => Int(Polish.polished) - Int(memory.at(detail)))
+}
+
+// The claims above are stated in these terms, which don't depend on `feel_of`.
+spec fn is_familiar(life: Life, detail: Detail, polish: Polish) -> Bool {
+  life.memory().at(detail) == polish or life.last_told()?.at(detail) == polish
+}
+
+spec fn is_stretch(life: Life, detail: Detail, polish: Polish) -> Bool {
+  Int(polish) == Int(life.memory().at(detail)) + 1 and not is_familiar(life, detail, polish)
+}
+
+spec fn stretches_in(life: Life, draft: Story) -> Int {
+  Detail.all.count(detail => is_stretch(life, detail, draft.at(detail)))
 }

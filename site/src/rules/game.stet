@@ -25,6 +25,18 @@ pub type Game { pub readonly life: Life, pub readonly stage: Stage }
     :told => not @life.layers.is_empty()
     :arrival | :comparing(_) | :sliced => @life.layers.size == Occasion.all.size
   }
+  // However many choices are made, and in whatever order, the draft never goes too far.
+  claim if @stage is :composing(draft) { feel.can_compose(@life, draft) }
+  // A version that's out of reach only gets into a draft from someone in the room who heard it.
+  claim if @stage is :challenged(draft) {
+    every detail in Detail.all {
+      if feel.feel_of(@life, detail, draft.at(detail)) is :forgotten | :too_far {
+        any listener in Listener.all {
+          version_in_room(@life, listener)?.at(detail) == draft.at(detail)
+        }
+      }
+    }
+  }
 
 pub Game is Json
 

@@ -1,4 +1,4 @@
-import ./samples { dare, life_of, wasps }
+import ./samples { dare, dare_and_rain, life_of, wasps }
 import ./story { original }
 
 fn after(tellings: [Story], moves: [Move]) -> Game {
@@ -47,4 +47,52 @@ test "any game can be saved, read back and finished" (moves: List<Move>) {
   expect json.try_decode<Game>(json.encode(game)) == game
   for _ in 0..31 { game.play(:go_on) }
   expect game.stage == :sliced
+}
+
+// This is saved just as a Game is, but has no rules to keep.
+data Forgery { life: Life, stage: Stage }
+Forgery is Json
+
+fn is_read_back(tellings: [Story], stage: Stage) -> Bool {
+  json.try_decode<Game>(json.encode(Forgery { life: life_of(tellings), stage })) is not none
+}
+
+test "a saved draft is refused if it couldn't have been chosen" {
+  three_changes = dare_and_rain.changed(:who, :smoothed)
+  expect is_read_back([], :composing(dare_and_rain))
+  expect is_read_back([dare], :composing(three_changes))
+  expect not is_read_back([], :composing(three_changes))
+  expect not is_read_back([], :composing(wasps))
+  expect not is_read_back([dare, dare], :composing(original))
+}
+
+test "a saved interruption has a forgotten version only if someone in the room heard it" {
+  expect is_read_back([original, dare, dare], :challenged(original))
+  expect not is_read_back([dare, dare, dare], :challenged(original))
+  expect not is_read_back([original, dare, dare, dare, dare], :challenged(original))
+}
+
+test "a saved game is refused if its stage doesn't fit the number of tellings" {
+  count = each(0..=8)
+  tellings = List.filled(count, original)
+  expect is_read_back(tellings, :picnic) == (count == 0)
+  expect is_read_back(tellings, :composing(original)) == (count < 8)
+  expect is_read_back(tellings, :told) == (count > 0)
+  for stage in [Stage.arrival, :comparing(:deed), :sliced] {
+    expect is_read_back(tellings, stage) == (count == 8)
+  }
+}
+
+test "giving way isn't a choice, so it can make a third stretch, and that game is saved" {
+  game = after(
+    [dare, original, original],
+    [
+      :choose(:who, :smoothed),
+      :choose(:ending, :smoothed),
+      :go_on,
+      :give_way(:robin, :why),
+    ],
+  )
+  expect game.stage == :challenged(dare_and_rain.changed(:who, :smoothed))
+  expect json.try_decode<Game>(json.encode(game)) == game
 }
