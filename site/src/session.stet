@@ -14,12 +14,7 @@ pub live stage = @game.stage
 pub live occasion = @game.occasion()
 
 // The story that's drawn on the canvas and written beneath it.
-pub live shown = match @stage {
-  :composing(draft) | :challenged(draft) => draft
-  :comparing(detail) => @life.memory().corrected_through(detail)
-  :sliced => pearl.story_in(@life, @ring)
-  :picnic | :told | :arrival => @life.memory()
-}
+pub live shown = @game.shown(@ring)
 
 pub fn look_at(chosen: Ring) { @ring = chosen }
 

@@ -5,6 +5,7 @@ import ./feel
 import ./life { Life }
 import ./listeners
 import ./occasion { Listener, Occasion, age_at_picnic, age_at_visit }
+import ./pearl { Ring }
 import ./story { Detail, Polish, Story }
 
 pub type Stage =
@@ -44,6 +45,12 @@ pub fn Game.new() -> Game { Game { life: Life(), stage: :picnic } }
 
 // The occasion that's under way, which lasts until its listeners have answered.
 pub fn Game.occasion(self) -> Occasion? {
+  claim match @stage {
+    :composing(_) | :challenged(_) => result is some(now) and Int(now) == @life.layers.size
+    :told => result is some(now) and Int(now) + 1 == @life.layers.size
+    else => result is none
+  }
+
   match @stage {
     :composing(_) | :challenged(_) => @life.next_occasion()
     :told => Occasion.all[@life.layers.size - 1]
@@ -61,8 +68,28 @@ pub fn Game.telling(self) -> Story {
   @life.last_told() else story.original
 }
 
+// The story to draw and to write out. `ring` is the one that's chosen in the sliced pearl.
+pub fn Game.shown(self, ring: Ring) -> Story {
+  // Whatever was told, Edie's corrections and the pearl's core are the afternoon that you began on.
+  claim if @stage is :picnic | :comparing(:ending) { result == story.original }
+  claim if @stage == :sliced { result == pearl.story_in(@life, ring) }
+
+  // You see just what you're about to tell, and afterward only what you remember.
+  claim if @stage is :composing(draft) | :challenged(draft) { result == draft }
+  claim if @stage is :told | :arrival { result == @life.memory() }
+
+  match @stage {
+    :composing(draft) | :challenged(draft) => draft
+    :comparing(detail) => @life.memory().corrected_through(detail)
+    :sliced => pearl.story_in(@life, ring)
+    :picnic | :told | :arrival => @life.memory()
+  }
+}
+
 // A move that isn't allowed at this stage does nothing.
 pub fn Game.play(edit self, move: Move) {
+  claim never panics
+
   // No move rewrites the past, and only going on adds to it.
   claim old @life.layers.size <= @life.layers.size <= old @life.layers.size + 1
   claim @life.layers[..old @life.layers.size] == old @life.layers
@@ -102,6 +129,16 @@ pub fn Game.play(edit self, move: Move) {
   // Each new draft starts from the memory.
   claim if move == :go_on and old @stage is :picnic | :told {
     @stage == if @life.layers.size < 8 { :composing(@life.memory()) } else { :arrival }
+  }
+
+  // Edie goes through every detail, in order, before the pearl is sliced.
+  claim if move == :go_on {
+    match old @stage {
+      :arrival => @stage == :comparing(Detail.all[0])
+      :comparing(:ending) | :sliced => @stage == :sliced
+      :comparing(done) => @stage is :comparing(next) and Int(next) == Int(done) + 1
+      else => @stage is not :comparing(_) | :sliced
+    }
   }
 
   match move {

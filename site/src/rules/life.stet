@@ -45,6 +45,15 @@ pub fn Life.next_occasion(self) -> Occasion? { Occasion.all.get(@layers.size) }
 pub fn Life.replaced_at(self, occasion: Occasion) -> List<Detail> {
   require Int(occasion) < @layers.size
 
+  // They're those that were told as on the occasion before, and weren't yet remembered that way.
+  claim every detail: Detail {
+    told = @layers[Int(occasion)].told.at(detail)
+    result.has(detail)
+      == (@layers.get(Int(occasion) - 1) is some(previous)
+        and previous.told.at(detail) == told
+        and previous.remembered.at(detail) != told)
+  }
+
   index = Int(occasion)
   before = if index == 0 { original } else { @layers[index - 1].remembered }
   before.differences(@layers[index].remembered)

@@ -11,6 +11,7 @@ pub const rings: List<Ring> =
   [Ring.core] + Occasion.all.map(occasion => Ring.telling(occasion)) + [Ring.skin]
 
 claim every ring: Ring { rings.has(ring) }
+claim rings.size == 10 and rings.first() == Ring.core and rings.last() == Ring.skin
 
 pub fn story_in(life: Life, ring: Ring) -> Story {
   require life.next_occasion() is none
@@ -21,4 +22,12 @@ pub fn story_in(life: Life, ring: Ring) -> Story {
     :telling(occasion) => life.layers[Int(occasion)].told
     :skin => life.memory()
   }
+}
+
+pub proof fn no_layer_is_lost(life: Life) {
+  require life.layers.size == 8
+
+  claim story_in(life, rings[0]) == original
+  claim every i in 0..8 { story_in(life, rings[i + 1]) == life.layers[i].told }
+  claim story_in(life, rings[9]) == life.memory()
 }

@@ -13,6 +13,8 @@ pub Story is Json
 // The afternoon as it happened. It's a constant, so no telling can reach it.
 pub const original = Story { why: :raw, who: :raw, deed: :raw, answer: :raw, ending: :raw }
 
+claim every detail: Detail { original.at(detail) == :raw }
+
 pub fn Story.at(self, detail: Detail) -> Polish {
   match detail {
     :why => @why
@@ -49,12 +51,20 @@ pub fn Story.differences(self, other: Story) -> List<Detail> {
 // This story with its details put back as they happened, up to and including `last`.
 pub fn Story.corrected_through(self, last: Detail) -> Story {
   claim if last == :ending { result == original }
+  claim every detail: Detail {
+    result.at(detail) == if Detail.all[..=Int(last)].has(detail) { :raw } else { @at(detail) }
+  }
 
   Story.from_each(detail => if Int(detail) <= Int(last) {
     original.at(detail)
   } else {
     @at(detail)
   })
+}
+
+// Nearly every claim reads a story through `at`, so it mustn't overlook any part of one.
+pub proof fn a_story_is_its_details(story: Story) {
+  claim Story.from_each(detail => story.at(detail)) == story
 }
 
 expect original.changed(:deed, :polished).differences(original) == [Detail.deed]
