@@ -1,5 +1,7 @@
+import json
 import test_tabs { css, open_tab }
 import ./playing { start, tell, tell_and_go_on }
+import ./rules/game { Game, Move }
 
 with test_tabs
 
@@ -124,4 +126,15 @@ test "a whole life can be polished on a phone, until nothing else is remembered"
 test "the page survives someone pressing things at random" {
   set_time_limit(240s)
   start().run_random_steps(60)
+}
+
+test "a tab that missed another's moves doesn't tell a draft that it never showed" {
+  tab = start()
+  tell(tab, ["Rain"])
+  var elsewhere = Game()
+  for move in [Move.go_on, :choose(:ending, :smoothed), :go_on, :go_on] { elsewhere.play(move) }
+  tab.store(:local, "pearl", json.encode(elsewhere), is_heard: false)
+  tab.click("Let the years pass")
+  expect tab.stored(:local, "pearl") == json.encode(elsewhere)
+  expect tab.texts(css("h2")) == ["The first date"] and tab.is_visible("Tell it this way")
 }

@@ -23,4 +23,9 @@ pub fn start_over() {
   @ring = :skin
 }
 
-pub fn play(move: Move) { @saved.change(it => it.play(move)) }
+// A tab that was frozen may have missed another's moves. Its button was meant for the game that it
+// showed, so it only catches up.
+pub fn play(move: Move) {
+  seen = @game
+  @saved.change(it => if it == seen { it.play(move) })
+}
