@@ -10,6 +10,10 @@ import ./views/picture { Picture }
 import ./views/prologue { Prologue }
 import ./views/visit { Arrival, Comparison }
 
+// A life is only thrown away once the player has agreed, and is otherwise changed only by a move.
+claim before session.start_over() { dialog.confirm returned true }
+claim never uses Storage.set except [session.start_over, session.play]
+
 view Page() {
   <main id="top" class="dark">
     <Masthead/>

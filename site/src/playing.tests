@@ -11,6 +11,9 @@ pub fn open() -> BrowserTab {
   tab
 }
 
+// The page takes this up as it would another tab's save.
+pub fn load(tab: BrowserTab, game: Game) { tab.store(:local, "pearl", json.encode(game)) }
+
 // Opens the page and goes on to the first occasion.
 pub fn start() -> BrowserTab {
   tab = open()
@@ -55,7 +58,7 @@ pub fn grow_old() -> BrowserTab {
 
   game.play(:go_on)
   tab = open()
-  tab.store(:local, "pearl", json.encode(game))
+  load(tab, game)
   tab
 }
 

@@ -1,5 +1,7 @@
-import test_tabs { css }
-import ../playing { start, tell_and_go_on }
+import test_tabs { css, wait }
+import ../playing { load, open, start, tell_and_go_on }
+import ../rules/game { Game, Stage }
+import ../rules/samples { dare }
 
 test "starting over asks first, and loses nothing if it's declined" with test_tabs {
   tab = start()
@@ -12,4 +14,30 @@ test "starting over asks first, and loses nothing if it's declined" with test_ta
   tab.click("Start over")
   tab.click("Go back to the picnic")
   expect tab.texts(css("[aria-current=step]")) == ["12"] and tab.is_disabled("Start over")
+}
+
+test "starting over works at every stage, and saves a new life" with test_tabs {
+  set_time_limit(120s)
+  tab = open()
+  var game = Game()
+  for stage in [
+    Stage.told,
+    :composing(dare),
+    :challenged(dare),
+    :arrival,
+    :comparing(:who),
+    :sliced,
+  ] {
+    while game.stage != stage {
+      game.play(:go_on)
+      if game.occasion() == :wedding { game.play(:choose(:why, :smoothed)) }
+    }
+
+    load(tab, game)
+    tab.click("Start over")
+    tab.click("Go back to the picnic")
+    wait(2s)
+    expect tab.texts(css("h2")) == ["The grit"]
+    expect tab.stored(:local, "pearl") == `{"life":{"layers":[]},"stage":"picnic"}`
+  }
 }
