@@ -28,3 +28,26 @@ test "only those in the room can object" {
   expect not is_disputed(life_of([dare, dare, wasps]), dare)
   expect is_disputed(life_of([dare, wasps, dare]), dare)
 }
+
+// The claims take the table of occasions as given, so this checks it against the scenes.
+test "who is at each occasion, and where they last heard the story" {
+  rooms = Occasion.all.map(occasion => {
+    life = life_of(List.filled(Int(occasion), original))
+    people = occasion.audience().map(listener => {
+      "{listener.name} ({last_hearing(life, listener)?.occasion.name else "new"})"
+    })
+
+    "{occasion.name} at {occasion.age}: {people.join(", ")}"
+  })
+
+  expect rooms == [
+    "tent at 14: robin (new)",
+    "date at 21: sam (new)",
+    "interview at 26: okafor (new)",
+    "wedding at 30: robin (tent), sam (date)",
+    "bedtime at 38: wren (new)",
+    "drive at 47: wren (bedtime)",
+    "farewell at 63: okafor (interview), robin (wedding)",
+    "hospital at 76: sam (wedding), wren (drive)",
+  ]
+}

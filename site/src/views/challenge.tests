@@ -1,5 +1,7 @@
 import test_tabs { BrowserTab, css }
-import ../playing { start, tell_and_go_on }
+import ../playing { load, open, start, tell_and_go_on }
+import ../rules/samples { both, dare, dare_and_rain, dropped, quiet, rain }
+import ../rules/story { original }
 
 with test_tabs
 
@@ -59,4 +61,98 @@ test "a double click gives way on one detail" {
   tab = interrupted_wedding()
   tab.double_click("Give way to Robin: Why")
   expect objections_of(tab, "Robin") == ["You said you howled."]
+}
+
+// Nothing here is told twice running, and nobody hears the same version twice.
+const restless_life = [rain, dare, quiet, dropped, both, rain, dare]
+
+fn tell_after(tellings: [Story], versions: [Str]) -> BrowserTab {
+  tab = open()
+  load(tab, samples.game_after(tellings))
+  for version in versions { tab.click(version) }
+  tab.click("Tell it this way")
+  tab
+}
+
+// All that's said in the room, in order.
+fn outcry(tab: BrowserTab) -> List<Text> { tab.texts(css("blockquote, q")) }
+
+test "on the drive home, Wren holds you to the bedtime story" {
+  tab = tell_after(restless_life[..5], ["Rain"])
+  expect tab.texts(css("h2")) == ["The drive home"]
+  expect outcry(tab) == [
+    "“No. You’re telling it wrong. I remember how it went at bedtime.” Wren",
+    "You said it was both of you.",
+    "You said you howled.",
+  ]
+
+  tab.click("Give way to Wren: Who")
+  expect objections_of(tab, "Wren") == ["You said you howled."]
+  tab.click("Stick to your story")
+  expect tab.texts(css(".changes li")) == [
+    "Who: Both of us. Told twice running. It’s what you remember now.",
+    "The ending: Rain. Only words so far. Tell it next time, and it will set.",
+  ]
+}
+
+test "at the farewell party, Mrs. Okafor has the interview and Robin has the wedding" {
+  tab = tell_after(restless_life[..6], ["A dare"])
+  expect tab.texts(css("h2")) == ["The farewell party"]
+  expect outcry(tab) == [
+    "“Forgive me. That isn’t what you said at the interview.” Mrs. Okafor",
+    "You said you envied her bicycle.",
+    "You said you kept quiet.",
+    "“Hang on. That’s not how you told it at the wedding.” Robin",
+    "You said you envied her bicycle.",
+    "You said it fell in the grass.",
+  ]
+
+  tab.click("Give way to Robin: Why")
+  tab.click("Give way to Mrs. Okafor: Your answer")
+  expect outcry(tab) == [
+    "“Hang on. That’s not how you told it at the wedding.” Robin",
+    "You said it fell in the grass.",
+    "You said you pointed at Colin.",
+  ]
+}
+
+test "on the ward, Sam has the wedding and Wren has the drive home" {
+  tab = tell_after(restless_life, ["Kept quiet"])
+  expect tab.texts(css("h2")) == ["The ward"]
+  expect outcry(tab) == [
+    "“That’s funny, love. It was different at the wedding.” Sam",
+    "You said it fell in the grass.",
+    "You said you pointed at Colin.",
+    "“No. You’re telling it wrong. I remember how it went in the car.” Wren",
+    "You said you pointed at Colin.",
+    "You said it rained.",
+  ]
+
+  tab.click("Give way to Wren: The ending")
+  tab.click("Give way to Sam: Your answer")
+  expect objections_of(tab, "Sam") == ["You said it fell in the grass.", "You said you howled."]
+  expect objections_of(tab, "Wren").is_empty()
+  tab.click("Stick to your story")
+  expect tab.texts(css(".aside")) == ["Sam and Wren will keep it exactly as you told it."]
+  expect tab.texts(css(".changes li"))
+    == ["The ending: Rain. Only words, and nobody will ask again."]
+}
+
+test "nobody objects to the lie that they heard, whatever was told to others" {
+  tellings: List<Story> = match each(Occasion.drive, Occasion.farewell, Occasion.hospital) {
+    :drive => [dare, both, quiet, dropped, rain]
+    :farewell => [dare, both, rain, rain, rain, dare_and_rain]
+    else => [dare, both, quiet, rain, dropped, rain, dare]
+  }
+
+  tab = tell_after(tellings, ["Rain"])
+  expect outcry(tab).is_empty() and tab.is_visible("Let the years pass")
+}
+
+test "a guest objects by herself, even when you tell just what you remember" {
+  tab = tell_after([original, original, original, original, original, rain, original], [])
+  expect outcry(tab) == [
+    "“No. You’re telling it wrong. I remember how it went in the car.” Wren",
+    "You said it rained.",
+  ]
 }

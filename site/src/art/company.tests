@@ -1,0 +1,22 @@
+import ../rules/samples { game_after, rain }
+
+fn objectors(game: Game) -> List<Person> {
+  at_occasion(game, :wedding).filter(it => it.face == objecting).map(it => it.person)
+}
+
+test "only the listener who is objecting looks it" {
+  var game = game_after([original, rain, original])
+  expect objectors(game).is_empty()
+  game.play(:go_on)
+  expect objectors(game) == [cast.listener(:sam, 30)]
+  game.play(:give_way(:sam, :ending))
+  expect objectors(game) == [cast.listener(:robin, 30)]
+}
+
+test "Edie smiles at the details that you kept, and at no others" {
+  var game = game_after([rain; 8])
+  for has_kept in [true, true, true, true, false] {
+    game.play(:go_on)
+    expect (at_visit(game)[0].face.smile > 0.0) == has_kept
+  }
+}
