@@ -96,3 +96,10 @@ test "giving way isn't a choice, so it can make a third stretch, and that game i
   expect game.stage == :challenged(dare_and_rain.changed(:who, :smoothed))
   expect json.try_decode<Game>(json.encode(game)) == game
 }
+
+test "each of the 243 stories can become the one that's remembered, within a life" {
+  expect Set.of(samples.all_stories()).size == 243
+  for goal in samples.all_stories() {
+    expect samples.polished_toward(goal, 8).life.memory() == goal
+  }
+}

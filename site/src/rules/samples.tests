@@ -1,7 +1,7 @@
 // Stories and lives that several files' tests use.
 import ./game { Game }
 import ./life { Life }
-import ./story { Detail, Story, original }
+import ./story { Detail, Polish, Story, original }
 
 pub const dare = Story { ..original, why: :smoothed }
 pub const wasps = Story { ..original, why: :polished }
@@ -29,4 +29,29 @@ pub fn game_after(tellings: [Story]) -> Game {
   }
 
   game
+}
+
+// Polishes the story toward a goal as fast as the rules allow, and stops when `count` are told.
+pub fn polished_toward(goal: Story, count: Int) -> Game {
+  var game = Game()
+  for _ in 0..count {
+    game.play(:go_on)
+    memory = game.life.memory()
+    for detail in memory.differences(goal) {
+      game.play(:choose(detail, Polish.all[Int(memory.at(detail)) + 1]))
+    }
+
+    while game.stage != :told { game.play(:go_on) }
+  }
+
+  game
+}
+
+pub fn all_stories() -> List<Story> {
+  var stories: List<Story> = [original]
+  for detail in Detail.all {
+    stories = stories.flat_map(it => Polish.all.map(polish => it.changed(detail, polish)))
+  }
+
+  stories
 }

@@ -1,7 +1,8 @@
 import test_tabs { BrowserTab, css }
 import ../playing { load, open, start, tell_and_go_on }
+import ../rules/game { Game }
 import ../rules/samples { both, dare, dare_and_rain, dropped, quiet, rain }
-import ../rules/story { original }
+import ../rules/story { Detail, Polish, original }
 
 with test_tabs
 
@@ -155,4 +156,46 @@ test "a guest objects by herself, even when you tell just what you remember" {
     "“No. You’re telling it wrong. I remember how it went in the car.” Wren",
     "You said it rained.",
   ]
+}
+
+// Wren heard this version at bedtime, and has just been told another on the drive home.
+fn contradicting_wren(detail: Detail, heard: Polish) -> Game {
+  smoothed = original.changed(detail, :smoothed)
+  earlier = if heard == :polished { smoothed } else { original }
+  var game =
+    samples.game_after([original, original, earlier, earlier, original.changed(detail, heard)])
+  if heard == :raw { game.play(:choose(detail, :smoothed)) }
+  game.play(:go_on)
+  game
+}
+
+test "each of the 15 versions is quoted as it was heard, and is told again if you give way" {
+  set_time_limit(120s)
+
+  // Each row is what Wren says, and the words that giving way puts back in the story.
+  rows: List<(Detail, Polish, Str, Str)> = [
+    (:why, :raw, "You said you envied her bicycle.", "I was sick with envy of her new bicycle"),
+    (:why, :smoothed, "You said it was a dare.", "The big boys were shouting dares from the fence"),
+    (:why, :polished, "You said there were wasps.", "Wasps came swarming after the icing"),
+    (:who, :raw, "You said it was just you.", "so I snatched"),
+    (:who, :smoothed, "You said it was both of you.", "so little Colin and I snatched"),
+    (:who, :polished, "You said it was Colin.", "so little Colin snatched"),
+    (:deed, :raw, "You said it went in the river.", "flung it in the river"),
+    (:deed, :smoothed, "You said it fell in the grass.", "dropped it in the grass"),
+    (:deed, :polished, "You said it only lost a corner.", "a corner broke off"),
+    (:answer, :raw, "You said you pointed at Colin.", "I pointed at Colin"),
+    (:answer, :smoothed, "You said you kept quiet.", "I looked at my shoes"),
+    (:answer, :polished, "You said you put up your hand.", "I put up my hand"),
+    (:ending, :raw, "You said you howled.", "I howled like a baby while everyone stared"),
+    (:ending, :smoothed, "You said it rained.", "it rained, and we all went home"),
+    (:ending, :polished, "You said everybody laughed.", "everybody laughed"),
+  ]
+
+  tab = open()
+  for (detail, heard, quote, words) in rows {
+    load(tab, contradicting_wren(detail, heard))
+    expect tab.texts(css("q")) == [quote] and not tab.has_text(css(".story"), words)
+    tab.click(css(".objections button"))
+    expect outcry(tab).is_empty() and tab.has_text(css(".story"), words)
+  }
 }
