@@ -1,7 +1,10 @@
 // These read the canvas back, at places that were worked out by hand.
 import math { tau }
 import test_tabs { BrowserTab, TestColor, css, wait }
-import ../playing { slice_the_pearl, start, tell, tell_and_go_on }
+import ../playing { load, open, slice_the_pearl, start, tell, tell_and_go_on }
+import ../rules/samples { all_stories, dare_and_rain, game_after, polished_toward }
+import ../rules/story { Polish, Story, original }
+import ./looking { hold_still, versions_drawn, versions_in }
 
 with test_tabs
 
@@ -91,5 +94,83 @@ test "her picnic stays as it happened, while yours follows the chosen layer" {
     wait(5s)
     expect is_icing(color_at(tab, 79.0, 187.0))
     expect is_icing(color_at(tab, 557.0, 187.0)) == is_yours_in_the_river
+  }
+}
+
+test "each of the 243 stories is drawn with its own five versions, and no others" {
+  set_time_limit(240s)
+  (why, ending) = (each(Polish.all), each(Polish.all))
+  tab = open()
+  hold_still(tab)
+  for memory in all_stories().filter(it => it.why == why and it.ending == ending) {
+    load(tab, polished_toward(memory, 8))
+    expect versions_drawn(tab, :bubble) == versions_in(memory)
+  }
+}
+
+test "the page opens on a drawing of the original, and each choice draws its own version" {
+  set_time_limit(120s)
+  tab = open()
+  hold_still(tab)
+  expect versions_drawn(tab, :whole) == "Envy, Me, Flung, Blamed Colin, Howling"
+
+  load(tab, game_after([original, dare_and_rain, dare_and_rain]))
+  expect versions_drawn(tab, :bubble) == "A dare, Me, Flung, Blamed Colin, Rain"
+  tab.click("Wasps")
+  tab.click("Dropped")
+  expect versions_drawn(tab, :bubble) == "Wasps, Me, Dropped, Blamed Colin, Rain"
+  tab.click("Tell it this way")
+  tab.click("Give way to Robin: The ending")
+  expect versions_drawn(tab, :bubble) == "Wasps, Me, Dropped, Blamed Colin, Howling"
+  tab.click("Stick to your story")
+  expect versions_drawn(tab, :bubble) == "A dare, Me, Flung, Blamed Colin, Rain"
+}
+
+test "Edie's corrections redraw the picnic a detail at a time" {
+  set_time_limit(120s)
+  tab = open()
+  hold_still(tab)
+  load(tab, polished_toward(Story.from_each(_ => :polished), 8))
+  for expected in [
+    "Wasps, Colin, Chipped, Hand up, Laughter",
+    "Envy, Colin, Chipped, Hand up, Laughter",
+    "Envy, Me, Chipped, Hand up, Laughter",
+    "Envy, Me, Flung, Hand up, Laughter",
+    "Envy, Me, Flung, Blamed Colin, Laughter",
+    "Envy, Me, Flung, Blamed Colin, Howling",
+  ] {
+    tab.click(css(".go-on"))
+    expect versions_drawn(tab, :bubble) == expected
+  }
+}
+
+test "every ring of the pearl is drawn, named and tabled as it was told, beside the original" {
+  set_time_limit(120s)
+  layers = [
+    ("Edie", "As Edie saw it", "Envy, Me, Flung, Blamed Colin, Howling"),
+    ("14", "As told to Robin in the tent", "Envy, Me, Flung, Blamed Colin, Rain"),
+    ("21", "As told to Sam on the first date", "A dare, Me, Flung, Blamed Colin, Rain"),
+    ("26", "As told to Mrs. Okafor at the interview", "A dare, Me, Flung, Blamed Colin, Rain"),
+    ("30", "As told to Robin and Sam at the wedding", "A dare, Me, Dropped, Blamed Colin, Rain"),
+    ("38", "As told to Wren at bedtime", "A dare, Both of us, Flung, Blamed Colin, Rain"),
+    ("47", "As told to Wren in the car", "Wasps, Both of us, Dropped, Blamed Colin, Rain"),
+    (
+      "63",
+      "As told to Mrs. Okafor and Robin at the party",
+      "Wasps, Both of us, Flung, Blamed Colin, Rain",
+    ),
+    ("76", "As told to Sam and Wren on the ward", "Wasps, Both of us, Flung, Kept quiet, Rain"),
+    ("You", "As you remember it", "Wasps, Both of us, Flung, Blamed Colin, Rain"),
+  ]
+
+  tab = slice_the_pearl()
+  hold_still(tab)
+  for (age, title, versions) in layers {
+    tab.click(age)
+    expect tab.texts(css("h3")) == [title]
+    expect tab.texts(css("tbody tr > :nth-child(3)")).join(", ") == versions
+    expect versions_drawn(tab, :yours) == versions
+    expect versions_drawn(tab, :hers) == "Envy, Me, Flung, Blamed Colin, Howling"
+    expect tab.name_of(css("canvas")) == "A drawing of this story: {tab.texts(css(".story"))[0]}"
   }
 }
