@@ -174,3 +174,36 @@ test "every ring of the pearl is drawn, named and tabled as it was told, beside 
     expect tab.name_of(css("canvas")) == "A drawing of this story: {tab.texts(css(".story"))[0]}"
   }
 }
+
+test "each occasion is drawn in its own room, with those who are there and nobody else" {
+  set_time_limit(120s)
+  shirts = [("4f8a5b", "Robin"), ("8fa9dc", "Sam"), ("8a3558", "Okafor"), ("a685cc", "Wren")]
+  rooms = [
+    ("1b2748", "Robin"),
+    ("5a2234", "Sam"),
+    ("6c8582", "Okafor"),
+    ("96606e", "Robin, Sam"),
+    ("34396e", "Wren"),
+    ("18222e", "Wren"),
+    ("356468", "Okafor, Robin"),
+    ("3f5666", "Sam, Wren"),
+  ]
+
+  tab = open()
+  hold_still(tab)
+  for count, (wall, people) in rooms {
+    load(tab, game_after(List.filled(count, original)))
+    wait(2s)
+    seated = [610.0, 205.0].filter_map(x => {
+      worn = hex_at(tab, x, 655.0)
+      shirts.first_where(shirt => shirt.0 == worn)?.1
+    })
+
+    expect hex_at(tab, 8.0, 630.0) == wall and seated.join(", ") == people
+  }
+}
+
+fn hex_at(tab: BrowserTab, x: F64, y: F64) -> Text {
+  color = color_at(tab, x, y)
+  "{color.r.hex(2)}{color.g.hex(2)}{color.b.hex(2)}"
+}

@@ -1,0 +1,52 @@
+import test_tabs { BrowserTab, css }
+import ../playing { load, open }
+import ../rules/samples { dare_and_rain, game_after }
+import ../rules/story { original }
+
+with test_tabs
+
+test "each occasion says who's asking, who has heard it before and which detail matters" {
+  set_time_limit(120s)
+  occasions = [
+    "Age 14 | The tent | Robin | Robin has never heard it. | The ending | "
+      + "Robin can forgive anything except crying.",
+    "Age 21 | The first date | Sam | Sam has never heard it. | Why | "
+      + "Sam has just left someone for being jealous.",
+    "Age 26 | The interview | Mrs. Okafor | Mrs. Okafor has never heard it. | Your answer | "
+      + "She won’t hire anyone who passes the blame.",
+    "Age 30 | The wedding | Robin | Robin heard it in the tent. Sam heard it on the first date. | "
+      + "The cake | Ninety guests want a disaster that they can laugh at.",
+    "Age 38 | Bedtime | Wren | Wren has never heard it. | Who | "
+      + "Wren believes that you have never done anything wrong.",
+    "Age 47 | The drive home | Wren | Wren heard it at bedtime. | Your answer | "
+      + "For once, somebody needs you to have been a coward.",
+    "Age 63 | The farewell party | Mrs. Okafor | "
+      + "Mrs. Okafor heard it at the interview. Robin heard it at the wedding. | Why | "
+      + "They’ve just toasted you as someone without a mean bone.",
+    "Age 76 | The ward | Sam | Sam heard it at the wedding. Wren heard it in the car. | "
+      + "The ending | Sam would like somewhere warm to fall asleep.",
+  ]
+
+  tab = open()
+  for count, expected in occasions {
+    load(tab, game_after(List.filled(count, original)))
+    expect tab.texts(css("hgroup > *, cite, .aside, .minded > span, .hint")).join(" | ") == expected
+  }
+}
+
+fn versions_of(tab: BrowserTab, question: Str) -> List<Text> {
+  tab.texts(css("[aria-label='{question}'] button"))
+}
+
+test "each version says how it feels, and a forgotten one has no name" {
+  tab = open()
+  load(tab, game_after([dare_and_rain, dare_and_rain.changed(:who, :smoothed)]))
+  expect versions_of(tab, "Why") == ["forgotten", "A dare remembered", "Wasps a stretch"]
+  expect versions_of(tab, "Who")
+    == ["Me remembered", "Both of us told last time", "Colin too far, for now"]
+  expect tab.texts(css(".version[aria-pressed=true] span"))
+    == ["A dare", "Me", "Flung", "Blamed Colin", "Rain"]
+
+  tab.click("Both of us")
+  expect tab.is_visible("You have the nerve for 2 stretches.")
+}
