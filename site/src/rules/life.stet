@@ -74,3 +74,15 @@ pub fn Life.tell(edit self, told: Story) {
 
   @layers.push(Layer { told, remembered })
 }
+
+// Nobody is given a false memory that they didn't talk themselves into, however long ago.
+pub proof fn every_false_memory_was_told_twice(life: Life, index: Int, detail: Detail) {
+  require 0 <= index < life.layers.size
+
+  spec version = life.layers[index].remembered.at(detail)
+  claim version == :raw or any i in 1..=index {
+    life.layers[i - 1].told.at(detail) == version and life.layers[i].told.at(detail) == version
+  }
+
+  if index > 0 { every_false_memory_was_told_twice(life, index - 1, detail) }
+}

@@ -56,3 +56,10 @@ pub proof fn nobody_quotes_hearsay(life: Life, listener: Listener) {
       and life.layers.get(Int(heard.occasion))?.told == heard.story
   }
 }
+
+// Whoever has always told it the same way is never accused of changing it, even if it's all lies.
+pub proof fn a_steady_teller_is_never_accused(life: Life, listener: Listener, story: Story) {
+  require every layer in life.layers { layer.told == story }
+
+  claim disputed(life, listener, story).is_empty() and not is_disputed(life, story)
+}
