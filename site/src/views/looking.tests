@@ -22,6 +22,9 @@ table Paint    | rgb: Int {
   stump        | 0x70513a
   sun          | 0xfffbe6
   umbrella     | 0xc6453c
+  blue_sky     | 0xa6cfdc
+  gray_sky     | 0x9aa5b1
+  red_sky      | 0xd6a194
 }
 
 data Picnic { tab: BrowserTab, frame: Frame, pixels_per_unit: F64 }
@@ -57,9 +60,9 @@ pub fn versions_drawn(tab: BrowserTab, frame: Frame) -> Text {
     ("Blamed Colin", it.has(:sweater, you + side * 52.0, 309.0)),
     ("Kept quiet", it.has(:sweater, you + side * 26.0, 338.0)),
     ("Hand up", it.has(:sweater, you + side * 35.0, 267.0)),
-    ("Howling", it.has(:sun, 222.0, 70.0)),
-    ("Rain", it.has(:umbrella, 755.0, 142.0)),
-    ("Laughter", it.has(:sun, 230.0, 135.0)),
+    ("Howling", it.has(:sun, 222.0, 70.0) and it.has(:blue_sky, 560.0, 70.0)),
+    ("Rain", it.has(:umbrella, 755.0, 142.0) and it.has(:gray_sky, 560.0, 70.0)),
+    ("Laughter", it.has(:sun, 230.0, 135.0) and it.has(:red_sky, 560.0, 70.0)),
   ]
 
   versions.filter(version => version.1).map(version => version.0).join(", ")

@@ -59,11 +59,11 @@ test "the drawing follows the draft, and goes back unless the change was told tw
   expect sights(tab) == "bicycle, Colin apart, pointing arm"
 }
 
-// A wedge from the first telling out to the skin. Each ring is r, s or p for its polish, with a *
-// after it if it has a bead.
+// A wedge from the core out to the skin. Each ring is r, s or p for its polish, with a * after it
+// if it has a bead.
 fn read_wedge(tab: BrowserTab, wedge: Int) -> Text {
   var rings = ""
-  for radius in [51.0, 70.0, 89.0, 108.0, 127.0, 146.0, 165.0, 184.0, 211.0] {
+  for radius in [38.0, 51.0, 70.0, 89.0, 108.0, 127.0, 146.0, 165.0, 184.0, 211.0] {
     blue = color_in_pearl(tab, F64(wedge) + 0.78, radius).b
     rings.add(if blue < 120 { "r" } else if blue < 208 { "s" } else { "p" })
     if is_yellow(color_in_pearl(tab, F64(wedge) + 0.5, radius)) { rings.add("*") }
@@ -83,7 +83,7 @@ test "the sliced pearl shows every telling, and a bead wherever the memory chang
   tab.resize(1600, 950)
   wait(5s)
   expect List.filled_by(5, wedge => read_wedge(tab, wedge))
-    == ["rss*sspp*pp", "rrrrss*sss", "rrrsrsrrr", "rrrrrrrsr", "ss*sssssss"]
+    == ["rrss*sspp*pp", "rrrrrss*sss", "rrrrsrsrrr", "rrrrrrrrsr", "rss*sssssss"]
 }
 
 test "her picnic stays as it happened, while yours follows the chosen layer" {
@@ -124,6 +124,16 @@ test "the page opens on a drawing of the original, and each choice draws its own
   expect versions_drawn(tab, :bubble) == "Wasps, Me, Dropped, Blamed Colin, Howling"
   tab.click("Stick to your story")
   expect versions_drawn(tab, :bubble) == "A dare, Me, Flung, Blamed Colin, Rain"
+}
+
+test "you're in tears only while the story ends in howling" {
+  tab = open()
+  hold_still(tab)
+  for ending in Polish.all {
+    load(tab, polished_toward(original.changed(:ending, ending), 8))
+    wait(2s)
+    expect (color_at(tab, 362.6, 296.0).b > 220) == (ending == :raw)
+  }
 }
 
 test "Edie's corrections redraw the picnic a detail at a time" {
