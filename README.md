@@ -21,32 +21,63 @@ again. The game is saved in your browser as you go.
 
 ## The rules
 
-These are proved, for the code in site/src/rules:
+### Proved
+
+These are about the code in site/src/rules:
 
 - **A remembered detail changes when it's told the same way twice running, and at no other time.**
   That goes for getting the truth back, too.
 - **Listeners keep exactly the version that they heard.** A telling changes nothing for someone who
   wasn't there.
 - **A listener objects to the details that differ from their version, and to no others.** You're
-  interrupted just when someone who's there last heard something else.
+  interrupted just when someone who's there last heard something else, so never if you've always
+  told it the same way.
 - **The original afternoon stays intact.** It's the core of the pearl, and it's where Edie's
-  corrections end, whatever was told.
+  corrections end, whatever was told. She goes through all five details before the pearl is sliced.
+- **The pearl has all eight tellings, in order,** between her version and your memory. The details
+  that count as replaced in each are just those where the memory changed.
 - **No move rewrites an earlier telling,** and the one that's recorded is the draft, exactly.
-  Starting over discards the whole life.
-- **You can always choose what you remember, or what you said last time.** Anything else that you
-  can choose unprompted is one step smoother than your memory.
+- **Each draft starts as your memory, and a choice changes that one detail.** You can always choose
+  what you remember, or what you said last time. You can also stretch a detail one step smoother
+  than your memory, just when that leaves at most two stretches. Any other choice does nothing.
+- **Giving way takes one detail, exactly as it was heard, from someone in the room,** and only once
+  you've been interrupted. It's the only way back to a forgotten version.
+- **No move panics.**
 
-These are only tested:
+This one is about the whole page, and rests on Stet's experimental model of pages:
 
-- The next smoother version is on offer as a stretch, and you can choose two stretches in a telling.
-- A forgotten version comes back if you give way to a listener who heard it.
-- Each asker reacts to one detail, and Edie's last words depend on how much of the afternoon is left.
-- The pearl has a ring for each telling, with a bead wherever the memory changed.
-- What the page shows: the story, the objections, how much the memory stings and the final table.
-  Tests read pixels from the picnic and from the pearl's rings.
+- **Nothing starts over without a yes in a dialog,** and only that and making a move write the save.
+
+### Where the proofs stop
+
+- They end at values: which story to show, who objects to what, and what each ring holds. Turning
+  those into words and pixels is only tested, and so is which move each button makes.
+- They take the table of who's at each occasion as given. A test has its own copy.
+- The few lines in session.stet that apply a move to the save, or discard the life, are only tested.
+
+### Checked when a save is read
+
+A save is refused, and a new game begins, if its memories aren't just those that its tellings would
+leave, if its stage doesn't fit the number of tellings, or if its draft has a version that's out of
+reach. A draft that hasn't been interrupted is also held to two stretches. Past tellings aren't
+checked against what was on offer, so a save that was edited by hand can have wasps at 14.
+
+### Only tested
+
+- **The words:** all 15 "You said…" lines, all 15 of Edie's replies and her three farewells, and all
+  22 reactions that can be reached. Each asker reacts to one detail.
+- **The controls:** who objects to what on each of the four occasions where anyone can, what's on
+  offer, how much the memory stings, and the final table for every ring.
+- **The picnic:** all 243 stories are read back from the canvas, by a landmark or two for each
+  version, with the animation held still. So are some drafts, each of Edie's corrections, and both
+  picnics above each ring of one pearl.
+- **The rest of the canvas:** that pearl's core, rings and beads, and each occasion's wall and
+  listeners.
+- Every one of the 243 stories can become your memory within a life.
 - Saving, reloading, playing in two tabs, starting over and fitting a phone.
 
-The rooms, and most of the dialogue and the drawing, were only checked by eye.
+The settings, the requests, the animation and the finer drawing, including how faces look, were only
+checked by eye.
 
 ## Where the brief was silent
 
@@ -54,6 +85,8 @@ The rooms, and most of the dialogue and the drawing, were only checked by eye.
   again.
 - "Twice running" means on two occasions in a row, whoever is listening, and goes detail by detail.
 - Edie's visit isn't a ninth telling, and doesn't change your memory.
+- Giving way isn't a stretch of your own, so it can take a draft past the limit of two.
+- If a tab has missed another's moves, its next press only brings it up to date.
 
 ## The code
 
