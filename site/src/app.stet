@@ -14,6 +14,9 @@ import ./views/visit { Arrival, Comparison }
 claim before session.start_over() { dialog.confirm returned true }
 claim never uses Storage.set except [session.start_over, session.play]
 
+// Whatever writes the save first checks that it's replacing the game that the player saw.
+claim never uses Storage.set except [session.save_over]
+
 view Page() {
   <main id="top" class="dark">
     <Masthead/>

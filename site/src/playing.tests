@@ -14,6 +14,24 @@ pub fn open() -> BrowserTab {
 // The page takes this up as it would another tab's save.
 pub fn load(tab: BrowserTab, game: Game) { tab.store(:local, "pearl", json.encode(game)) }
 
+// A target for each button that can be pressed, so that a test also covers any that's added later.
+pub fn buttons(tab: BrowserTab) -> List<Text> { buttons_in(tab, "main") }
+
+fn buttons_in(tab: BrowserTab, parent: Str) -> List<Text> {
+  button = "button:enabled:not([role=tab])"
+  holder = ":has({button})"
+  var found = List.filled_by(
+    tab.count(css("{parent} > {button}")),
+    i => css("{parent} > :nth-child({i + 1} of {button})"),
+  )
+
+  for nth in 1..=tab.count(css("{parent} > {holder}")) {
+    found.append(buttons_in(tab, "{parent} > :nth-child({nth} of {holder})"))
+  }
+
+  found
+}
+
 // Opens the page and goes on to the first occasion.
 pub fn start() -> BrowserTab {
   tab = open()

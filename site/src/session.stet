@@ -23,9 +23,14 @@ pub fn start_over() {
   @ring = :skin
 }
 
-// A tab that was frozen may have missed another's moves. Its button was meant for the game that it
-// showed, so it only catches up.
 pub fn play(move: Move) {
-  seen = @game
-  @saved.change(it => if it == seen { it.play(move) })
+  var next = copy @game
+  next.play(move)
+  save_over(@game, next)
+}
+
+// A tab that was frozen may have missed another's moves. Its button was meant for the game that the
+// player had seen, so if that's no longer the one that's saved, the tab only catches up.
+fn save_over(seen: Game, next: Game) {
+  @saved.change(it => if it == seen { it = next })
 }

@@ -1,5 +1,5 @@
 // Stories and lives that several files' tests use.
-import ./game { Game }
+import ./game { Game, Stage }
 import ./life { Life }
 import ./story { Detail, Polish, Story, original }
 
@@ -54,4 +54,30 @@ pub fn all_stories() -> List<Story> {
   }
 
   stories
+}
+
+// A game for each kind of screen, all from one life.
+pub fn every_screen() -> List<Game> {
+  stages = [
+    Stage.picnic,
+    :told,
+    :composing(dare),
+    :challenged(dare),
+    :arrival,
+    :comparing(:why),
+    :comparing(:ending),
+    :sliced,
+  ]
+
+  var game = Game(), games = List<Game>()
+  for stage in stages {
+    while game.stage != stage {
+      game.play(:go_on)
+      if game.occasion() == :wedding { game.play(:choose(:why, :smoothed)) }
+    }
+
+    games.push(game)
+  }
+
+  games
 }
