@@ -86,7 +86,8 @@ checked by eye.
 - "Twice running" means on two occasions in a row, whoever is listening, and goes detail by detail.
 - Edie's visit isn't a ninth telling, and doesn't change your memory.
 - Giving way isn't a stretch of your own, so it can take a draft past the limit of two.
-- If a tab has missed another's moves, its next press only brings it up to date.
+- If a tab has missed another's moves, its next press only brings it up to date. A yes to starting
+  over does nothing if another tab has changed the game since the question was asked.
 
 ## The code
 

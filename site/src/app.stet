@@ -11,7 +11,7 @@ import ./views/prologue { Prologue }
 import ./views/visit { Arrival, Comparison }
 
 // A life is only thrown away once the player has agreed, and is otherwise changed only by a move.
-claim before session.start_over() { dialog.confirm returned true }
+claim before session.start_over(_) { dialog.confirm returned true }
 claim never uses Storage.set except [session.start_over, session.play]
 
 // Whatever writes the save first checks that it's replacing the game that the player saw.

@@ -18,8 +18,9 @@ pub live shown = @game.shown(@ring)
 
 pub fn look_at(chosen: Ring) { @ring = chosen }
 
-pub fn start_over() {
-  @saved.set(Game())
+// `seen` is the game that the player was asked about.
+pub fn start_over(seen: Game) {
+  save_over(seen, Game())
   @ring = :skin
 }
 

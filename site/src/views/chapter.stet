@@ -27,6 +27,7 @@ action go_on() {
 pub action start_over() {
   skip if running
 
+  seen = copy session.game
   is_sure = await dialog.confirm(
     "Go back to being twelve?",
     detail: "Everything that you’ve told will be untold.",
@@ -35,7 +36,7 @@ pub action start_over() {
   )
 
   if not is_sure { return }
-  session.start_over()
+  session.start_over(seen)
   await show_heading()
 }
 

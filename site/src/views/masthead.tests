@@ -1,7 +1,6 @@
 import test_tabs { css, wait }
 import ../playing { load, open, start, tell_and_go_on }
-import ../rules/game { Game, Stage }
-import ../rules/samples { dare }
+import ../rules/samples { every_screen }
 
 test "starting over asks first, and loses nothing if it's declined" with test_tabs {
   tab = start()
@@ -19,20 +18,7 @@ test "starting over asks first, and loses nothing if it's declined" with test_ta
 test "starting over works at every stage, and saves a new life" with test_tabs {
   set_time_limit(120s)
   tab = open()
-  var game = Game()
-  for stage in [
-    Stage.told,
-    :composing(dare),
-    :challenged(dare),
-    :arrival,
-    :comparing(:who),
-    :sliced,
-  ] {
-    while game.stage != stage {
-      game.play(:go_on)
-      if game.occasion() == :wedding { game.play(:choose(:why, :smoothed)) }
-    }
-
+  for game in every_screen().filter(it => it.stage != :picnic) {
     load(tab, game)
     tab.click("Start over")
     tab.click("Go back to the picnic")
