@@ -50,3 +50,12 @@ test "in a tab that's behind, every button of every screen only brings it up to 
     }
   }
 }
+
+test "a life that this version of the page can't read isn't replaced without asking" {
+  tab = open()
+  newer = json.encode(game_after([rain; 7])).replace("composing", "hesitating")
+  tab.store(:local, "pearl", newer)
+  tab.reload()
+  tab.click(css(".go-on"))
+  expect tab.stored(:local, "pearl") == newer
+}
