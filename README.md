@@ -57,10 +57,12 @@ This one is about the whole page, and rests on Stet's experimental model of page
 
 ### Checked when a save is read
 
-A save is refused, and a new game begins, if its memories aren't just those that its tellings would
-leave, if its stage doesn't fit the number of tellings, or if its draft has a version that's out of
-reach. A draft that hasn't been interrupted is also held to two stretches. Past tellings aren't
-checked against what was on offer, so a save that was edited by hand can have wasps at 14.
+A save is refused if its memories aren't just those that its tellings would leave, if its stage
+doesn't fit the number of tellings, or if its draft has a version that's out of reach. A draft that
+hasn't been interrupted is also held to two stretches. Past tellings aren't checked against what was
+on offer, so a save that was edited by hand can have wasps at 14.
+
+The page says when it can't read a save, and leaves it alone until you agree to begin a new life.
 
 ### Only tested
 

@@ -114,6 +114,7 @@ h3, .chapter hgroup p, cite, dt, .detail > span {
 
 .chapter > p, .rules { margin: 0; font: 1.1rem / 1.42 var(--serif) }
 .chapter > .reaction { font-size: 1.35rem }
+.chapter > [role="alert"] { color: var(--rose) }
 .chapter h2 { margin: 0; font: 2rem / 1.1 var(--serif); outline: none }
 
 blockquote { margin: 0; padding: 0 0 0 0.9rem; border-left: 2px solid var(--gold); color: inherit }

@@ -69,7 +69,7 @@ test "two tabs work on one draft, which is told once" {
   expect not second.is_visible("Tell it this way")
 }
 
-test "a save that couldn't have been played starts a new game" {
+test "a save that couldn't have been played opens at the picnic" {
   tab = start()
   tab.store(:local, "pearl", `{"life":{"layers":[]},"stage":"told"}`)
   tab.reload()

@@ -3,12 +3,17 @@ import storage
 import ./rules/game { Game, Move }
 import ./rules/pearl { Ring }
 
-live saved = storage.slot("pearl", Game())
+const save_key = "pearl"
+
+live slot = storage.slot(save_key, Game())
 
 // The layer of the sliced pearl that's being looked at.
 pub var ring = Ring.skin
 
-pub live game = @saved.value
+// This is none while there's a save that can't be read.
+pub live saved: Game? = if @slot.is_unreadable { none } else { @slot.value }
+
+pub live game = @saved else Game()
 pub live life = @game.life
 pub live stage = @game.stage
 pub live occasion = @game.occasion()
@@ -18,20 +23,28 @@ pub live shown = @game.shown(@ring)
 
 pub fn look_at(chosen: Ring) { @ring = chosen }
 
-// `seen` is the game that the player was asked about.
-pub fn start_over(seen: Game) {
+// `seen` is what was saved when the player was asked.
+pub fn start_over(seen: Game?) {
   save_over(seen, Game())
   @ring = :skin
 }
 
 pub fn play(move: Move) {
-  var next = copy @game
+  seen = @saved else return
+  var next = copy seen
   next.play(move)
-  save_over(@game, next)
+  save_over(seen, next)
 }
 
 // A tab that was frozen may have missed another's moves. Its button was meant for the game that the
 // player had seen, so if that's no longer the one that's saved, the tab only catches up.
-fn save_over(seen: Game, next: Game) {
-  @saved.change(it => if it == seen { it = next })
+fn save_over(seen: Game?, next: Game) {
+  // The slot's own `change` would write over a save that it can't read.
+  @slot.read_again()
+  if @saved != seen { return }
+
+  // The slot doesn't write a value that it already holds, and it may hold a new game in place of an
+  // unreadable one. So that has to be removed, which also works when storage is full.
+  if seen is none { _ = Storage.set(:local, save_key, none) }
+  @slot.set(next)
 }

@@ -27,7 +27,7 @@ action go_on() {
 pub action start_over() {
   skip if running
 
-  seen = copy session.game
+  seen = copy session.saved
   is_sure = await dialog.confirm(
     "Go back to being twelve?",
     detail: "Everything that you’ve told will be untold.",

@@ -1,3 +1,4 @@
+import ../session
 import ./chapter { GoOn, Heading }
 
 pub view Prologue() {
@@ -23,5 +24,13 @@ pub view Prologue() {
     </li>
     <li>"Edie saw " <strong>"all of it"</strong> "."</li>
   </ul>
-  <GoOn label="Grow up"/>
+  if session.saved is none {
+    <p role="alert">
+      "There’s a life saved here that this page can’t read. A newer version may have saved it, "
+      "so try reloading. It’s kept until you begin a new one."
+    </p>
+    <button class="primary go-on" on.click={chapter.start_over()}>"Begin a new life"</button>
+  } else {
+    <GoOn label="Grow up"/>
+  }
 }
