@@ -93,3 +93,11 @@ test "Edie answers each polished detail with what really happened" {
 const nothing_left =
   "“It’s a lovely story,” says Edie. “I’m sorry I wasn’t there.” You believe her, and you "
     + "try to see it her way. But she only said it once, and by evening yours is all there is."
+
+test "a double click on “Go on” doesn't skip one of Edie's replies" {
+  tab = grow_old()
+  tab.click("Tell her the truth")
+  tab.double_click("Go on")
+  expect tab.texts(css("blockquote p"))
+    == ["“Colin was on the blanket, doing up his sandal. It was only you.”"]
+}
