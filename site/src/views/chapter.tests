@@ -1,0 +1,44 @@
+import json
+import test_tabs { BrowserTab, css, wait }
+import ../playing { buttons, load, open }
+import ../rules/samples { every_screen, game_after, rain }
+
+with test_tabs
+
+test "on every button of every screen, a double click does just what a click does" {
+  set_time_limit(180s)
+  tab = open()
+  for game in every_screen() {
+    load(tab, game)
+    for button in buttons(tab) {
+      outcomes = [false, true].map(is_double => {
+        load(tab, game)
+        if is_double { tab.double_click(button) } else { tab.click(button) }
+        screen = tab.screen()
+        if tab.is_visible("Keep this life") { tab.click("Keep this life") }
+        screen
+      })
+
+      expect outcomes[1] == outcomes[0]
+    }
+  }
+}
+
+fn double_tap(tab: BrowserTab, target: Str) {
+  tab.tap(target)
+  tab.tap(target)
+}
+
+test "a double click or tap that brings a tab up to date doesn't go on as well" {
+  (behind, ahead) = each(
+    (game_after([rain]), game_after([rain, rain])),
+    (samples.polished_toward(rain, 6), samples.polished_toward(rain, 7)),
+  )
+
+  tab = open()
+  load(tab, behind)
+  tab.store(:local, "pearl", json.encode(ahead), is_heard: false)
+  if each(false, true) { double_tap(tab, css(".go-on")) } else { tab.double_click(css(".go-on")) }
+  expect tab.texts(css("hgroup p")) == ["Age {ahead.age()}"]
+  expect tab.stored(:local, "pearl") == json.encode(ahead)
+}
