@@ -32,6 +32,11 @@ fn buttons_in(tab: BrowserTab, parent: Str) -> List<Text> {
   found
 }
 
+pub fn double_tap(tab: BrowserTab, target: Str) {
+  tab.tap(target)
+  tab.tap(target)
+}
+
 // Opens the page and goes on to the first occasion.
 pub fn start() -> BrowserTab {
   tab = open()

@@ -13,15 +13,20 @@ pub view Speech(speaker: Str, words: Str) {
   <blockquote><p>"“{words}”"</p><cite>{speaker}</cite></blockquote>
 }
 
-pub view GoOn(label: Str) {
-  <button class="primary go-on" on.click={go_on()}>{label}</button>
+// Going on can't be undone. The key gives each step a button of its own, since the page drops the
+// second half of a double click or tap only if it lands on a new control. With `keeps_place`, the
+// page doesn't scroll, and the focus passes to the next button.
+pub view GoOn(label: Str, keeps_place: Bool = false) {
+  <button id="go-on" key={session.game} class="primary go-on" on.click={go_on(keeps_place)}>
+    {label}
+  </button>
 }
 
-action go_on() {
+action go_on(keeps_place: Bool) {
   restart if running
 
   session.play(:go_on)
-  await show_heading()
+  if keeps_place { Window.focus("go-on") } else { await show_heading() }
 }
 
 pub action start_over() {

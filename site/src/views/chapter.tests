@@ -1,6 +1,6 @@
 import json
-import test_tabs { BrowserTab, css, wait }
-import ../playing { buttons, load, open }
+import test_tabs { css }
+import ../playing { buttons, double_tap, load, open }
 import ../rules/samples { every_screen, game_after, rain }
 
 with test_tabs
@@ -22,11 +22,6 @@ test "on every button of every screen, a double click does just what a click doe
       expect outcomes[1] == outcomes[0]
     }
   }
-}
-
-fn double_tap(tab: BrowserTab, target: Str) {
-  tab.tap(target)
-  tab.tap(target)
 }
 
 test "a double click or tap that brings a tab up to date doesn't go on as well" {

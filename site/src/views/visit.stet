@@ -45,6 +45,6 @@ pub view Comparison(detail: Detail) {
     <GoOn label="Slice the pearl"/>
   } else {
     // It's still the same conversation, so the focus and the scroll stay where they are.
-    <button class="primary go-on" on.click={session.play(:go_on)}>"Go on"</button>
+    <GoOn label="Go on" keeps_place={true}/>
   }
 }

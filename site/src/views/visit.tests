@@ -94,10 +94,20 @@ const nothing_left =
   "“It’s a lovely story,” says Edie. “I’m sorry I wasn’t there.” You believe her, and you "
     + "try to see it her way. But she only said it once, and by evening yours is all there is."
 
-test "a double click on “Go on” doesn't skip one of Edie's replies" {
+test "a double click or tap on “Go on” doesn't skip one of Edie's replies" {
   tab = grow_old()
   tab.click("Tell her the truth")
-  tab.double_click("Go on")
+  if each(false, true) { playing.double_tap(tab, "Go on") } else { tab.double_click("Go on") }
   expect tab.texts(css("blockquote p"))
     == ["“Colin was on the blanket, doing up his sandal. It was only you.”"]
+}
+
+test "each press of Enter brings one reply, and the focus stays on the button" {
+  tab = grow_old()
+  tab.click("Tell her the truth")
+  tab.press_in("Go on", "enter")
+  tab.press("enter")
+  expect tab.has_text(css("blockquote"), "It floated") and tab.is_focused("Go on")
+  for _ in 0..2 { tab.press("enter") }
+  expect tab.is_focused("Slice the pearl")
 }
