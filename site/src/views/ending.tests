@@ -1,5 +1,6 @@
 import test_tabs { css }
-import ../playing { point_at_picture, slice_the_pearl }
+import ../playing { load, point_at_picture, slice_the_pearl }
+import ../rules/game { Game, Stage }
 
 with test_tabs
 
@@ -37,4 +38,18 @@ test "a second life starts with nothing told" {
   tab.click("Grow up")
   expect tab.is_visible("Robin has never heard it.")
   expect tab.texts(css(".story")) == [wording.in_full(story.original)]
+}
+
+fn honest_life_at(stage: Stage) -> Game {
+  var game = Game()
+  while game.stage != stage { game.play(:go_on) }
+  game
+}
+
+test "a new pearl opens on what you remember, even if another tab started over" {
+  tab = slice_the_pearl()
+  tab.click("30")
+  load(tab, Game())
+  load(tab, honest_life_at(:sliced))
+  expect tab.texts(css("h3")) == ["As you remember it"]
 }
