@@ -53,3 +53,19 @@ test "a new pearl opens on what you remember, even if another tab started over" 
   load(tab, honest_life_at(:sliced))
   expect tab.texts(css("h3")) == ["As you remember it"]
 }
+
+test "however a tab comes to a second pearl, it shows just what a reload would" {
+  set_time_limit(120s)
+  tab = slice_the_pearl()
+  tab.click("Edie")
+  if each(false, true) {
+    tab.click("Be twelve again")
+    tab.click("Go back to the picnic")
+  }
+
+  load(tab, honest_life_at(each(Stage.comparing(:ending), Stage.sliced)))
+  if tab.is_visible("Slice the pearl") { tab.click("Slice the pearl") }
+  shown = tab.screen()
+  tab.reload()
+  expect shown == tab.screen()
+}
