@@ -5,7 +5,7 @@ import ./rules/pearl { Ring }
 
 const save_key = "pearl"
 
-live slot = storage.slot(save_key, Game())
+live slot = storage.slot(save_key, Game(), on.outside_change: look_at(:skin))
 
 // The layer of the sliced pearl that's being looked at.
 pub var ring = Ring.skin
