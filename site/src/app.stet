@@ -1,4 +1,5 @@
 import widgets/dialog
+import ./rules/game { Game }
 import ./session
 import ./views/aftermath { Aftermath }
 import ./views/caption { Caption }
@@ -16,6 +17,16 @@ claim never uses Storage.set except [session.start_over, session.play]
 
 // Whatever writes the save first checks that it's replacing the game that the player saw.
 claim never uses Storage.set except [session.save_over]
+
+// Without a yes, no telling is ever lost, and nor is a save that can't be read.
+claim before session.save_over(seen, next) {
+  dialog.confirm returned true or keeps_every_telling(seen, next)
+}
+
+spec fn keeps_every_telling(seen: Game?, next: Game) -> Bool {
+  told = seen?.life.layers else return false
+  told.size <= next.life.layers.size and next.life.layers[..told.size] == told
+}
 
 view Page() {
   <main id="top" class="dark">

@@ -78,6 +78,14 @@ pub fn Game.shown(self, ring: Ring) -> Story {
   claim if @stage is :composing(draft) | :challenged(draft) { result == draft }
   claim if @stage is :told | :arrival { result == @life.memory() }
 
+  // Edie puts back each detail as she comes to it, and the rest are still as you remember them.
+  claim if @stage is :comparing(reached) {
+    every detail: Detail {
+      version = if Int(detail) <= Int(reached) { story.original } else { @life.memory() }
+      result.at(detail) == version.at(detail)
+    }
+  }
+
   match @stage {
     :composing(draft) | :challenged(draft) => draft
     :comparing(detail) => @life.memory().corrected_through(detail)
