@@ -12,6 +12,22 @@ one has only been tried in Chromium.
     stet test           # runs the tests, and needs Chromium
     stet release        # writes the site to site/dist
 
+## Questions for the owner
+
+1. **Should a listener remember every version that they've heard?** They keep only the latest. Tell
+   Robin one story in the tent and another at the wedding, and at the party Robin objects to the
+   tent's. They could accept either, or object to both.
+2. **Should giving way count against the two stretches?** It doesn't, so one telling can have three
+   or more. If it did, you sometimes couldn't agree with someone who's quoting you.
+3. **Should a click hold a ring of the pearl?** The choice follows the mouse, so on its way out
+   across the skin it goes back to "You". The ages beside the pearl do hold. Pointing could be only a
+   preview.
+4. **Should a save that was edited by hand be refused?** One with wasps at 14, or with five stretches
+   in an interrupted draft, is read, and can be played to the end. Refusing those would tie every
+   save to today's limits.
+5. **Should a save outlast a crash?** Stet's guide says that a browser that's killed can lose the
+   last minute of saves. Its `:unsent` area doesn't, but existing saves would have to be moved there.
+
 ## How to play
 
 The story has five details, each with three versions. Choose a version of each, watch the picnic and
@@ -33,7 +49,8 @@ These are about the code in site/src/rules:
   interrupted just when someone who's there last heard something else, so never if you've always
   told it the same way.
 - **The original afternoon stays intact.** It's the core of the pearl, and it's where Edie's
-  corrections end, whatever was told. She goes through all five details before the pearl is sliced.
+  corrections end, whatever was told. She puts back all five details, one at a time, before the
+  pearl is sliced.
 - **The pearl has all eight tellings, in order,** between her version and your memory. The details
   that count as replaced in each are just those where the memory changed.
 - **No move rewrites an earlier telling,** and the one that's recorded is the draft, exactly.
@@ -44,23 +61,27 @@ These are about the code in site/src/rules:
   you've been interrupted. It's the only way back to a forgotten version.
 - **No move panics.**
 
-This one is about the whole page, and rests on Stet's experimental model of pages:
+These are about the whole page, and rest on Stet's experimental model of pages:
 
 - **Nothing starts over without a yes in a dialog,** and only that and making a move write the save.
+  Both go through one function, `save_over`.
+- **Without a yes, the game that's handed to `save_over` has every telling of the one that it's meant
+  to replace,** and it's never meant to replace a save that can't be read.
 
 ### Where the proofs stop
 
 - They end at values: which story to show, who objects to what, and what each ring holds. Turning
   those into words and pixels is only tested, and so is which move each button makes.
 - They take the table of who's at each occasion as given. A test has its own copy.
-- The few lines in session.stet that apply a move to the save, or discard the life, are only tested.
+- That `save_over` writes only if the save is still the one that the player saw is only tested. A
+  browser has no lock on it, so of two tabs' moves within a few milliseconds, one may be lost.
 
 ### Checked when a save is read
 
 A save is refused if its memories aren't just those that its tellings would leave, if its stage
 doesn't fit the number of tellings, or if its draft has a version that's out of reach. A draft that
 hasn't been interrupted is also held to two stretches. Past tellings aren't checked against what was
-on offer, so a save that was edited by hand can have wasps at 14.
+on offer.
 
 The page says when it can't read a save, and leaves it alone until you agree to begin a new life.
 
@@ -76,7 +97,9 @@ The page says when it can't read a save, and leaves it alone until you agree to 
 - **The rest of the canvas:** that pearl's core, rings and beads, and each occasion's wall and
   listeners.
 - Every one of the 243 stories can become your memory within a life.
-- Saving, reloading, playing in two tabs, starting over and fitting a phone.
+- **Every button of each kind of screen,** apart from the pearl's ages: a double click counts once,
+  and none replaces a save that its tab hasn't seen.
+- Saving, reloading, full storage, playing in two tabs, starting over and fitting a phone.
 
 The settings, the requests, the animation and the finer drawing, including how faces look, were only
 checked by eye.
