@@ -37,3 +37,16 @@ test "a double click or tap that brings a tab up to date doesn't go on as well" 
   expect tab.texts(css("hgroup p")) == ["Age {ahead.age()}"]
   expect tab.stored(:local, "pearl") == json.encode(ahead)
 }
+
+test "on any screen that's behind, pressing Enter twice doesn't tell a draft unseen" {
+  set_time_limit(120s)
+  ahead = json.encode(game_after([rain]))
+  tab = open()
+  for game in every_screen().filter(it => it.stage != :sliced) {
+    load(tab, game)
+    tab.store(:local, "pearl", ahead, is_heard: false)
+    tab.press_in(css(".go-on"), "enter")
+    tab.press("enter")
+    expect tab.stored(:local, "pearl") == ahead and tab.is_focused(css("h2"))
+  }
+}
