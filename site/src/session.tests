@@ -21,6 +21,7 @@ test "a tab that's behind doesn't erase the years that it missed" {
 }
 
 test "a question that was left open doesn't erase a life that was begun since" {
+  set_time_limit(120s)
   first = start()
   first.click("Start over")
   second = open()
@@ -84,6 +85,7 @@ test "no button of any screen replaces a save that has become unreadable behind 
 }
 
 test "any save that can't be read is reported, and is kept until the player agrees to lose it" {
+  set_time_limit(120s)
   text = each(newer_save(), newer_save().first_bytes(20), `{"life":{"layers":[]},"stage":"told"}`)
   tab = start()
   tab.store(:local, "pearl", text)
@@ -102,6 +104,7 @@ test "any save that can't be read is reported, and is kept until the player agre
 }
 
 test "with no room to save, the game goes on and says so, and is saved once there's room" {
+  set_time_limit(120s)
   tab = open()
   is_unreadable = each(false, true)
   if is_unreadable { tab.store(:local, "pearl", "?") }

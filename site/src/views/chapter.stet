@@ -14,19 +14,22 @@ pub view Speech(speaker: Str, words: Str) {
 }
 
 // Going on can't be undone. The key gives each step a button of its own, since the page drops the
-// second half of a double click or tap only if it lands on a new control. With `keeps_place`, the
-// page doesn't scroll, and the focus passes to the next button.
-pub view GoOn(label: Str, keeps_place: Bool = false) {
-  <button id="go-on" key={session.game} class="primary go-on" on.click={go_on(keeps_place)}>
-    {label}
-  </button>
+// second half of a double click or tap only if it lands on a new control.
+pub view GoOn(label: Str) {
+  <button id="go-on" key={session.game} class="primary go-on" on.click={go_on()}>{label}</button>
 }
 
-action go_on(keeps_place: Bool) {
+action go_on() {
   restart if running
 
+  was_comparing = session.stage is :comparing(_)
   session.play(:go_on)
-  if keeps_place { Window.focus("go-on") } else { await show_heading() }
+  if was_comparing and session.stage is :comparing(_) {
+    // It's still the same conversation, so the focus and the scroll stay where they are.
+    Window.focus("go-on")
+  } else {
+    await show_heading()
+  }
 }
 
 pub action start_over() {

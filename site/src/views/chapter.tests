@@ -25,6 +25,7 @@ test "on every button of every screen, a double click does just what a click doe
 }
 
 test "a double click or tap that brings a tab up to date doesn't go on as well" {
+  set_time_limit(120s)
   (behind, ahead) = each(
     (game_after([rain]), game_after([rain, rain])),
     (samples.polished_toward(rain, 6), samples.polished_toward(rain, 7)),

@@ -41,10 +41,5 @@ pub view Comparison(detail: Detail) {
       </dd>
     }
   </dl>
-  if detail == :ending {
-    <GoOn label="Slice the pearl"/>
-  } else {
-    // It's still the same conversation, so the focus and the scroll stay where they are.
-    <GoOn label="Go on" keeps_place={true}/>
-  }
+  <GoOn label={if detail == :ending { "Slice the pearl" } else { "Go on" }}/>
 }
