@@ -81,3 +81,10 @@ pub fn every_screen() -> List<Game> {
 
   games
 }
+
+// Rain is told in the tent and on the first date, and is the memory from then on.
+pub fn rainy_pearl() -> Game {
+  var game = game_after([rain; 8])
+  while game.stage != :sliced { game.play(:go_on) }
+  game
+}
