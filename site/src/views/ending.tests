@@ -1,4 +1,5 @@
-import test_tabs { BrowserTab, css }
+import random
+import test_tabs { BrowserTab, css, wait }
 import ../playing { load, open, point_at_picture, slice_the_pearl }
 import ../rules/game { Game, Stage }
 import ../rules/samples { rainy_pearl }
@@ -124,4 +125,87 @@ test "a finger holds the ring that it taps, or the last that it slides to in any
     tab.finger_up()
     expect marked_age(tab) == "47"
   }
+}
+
+// The rainy life's rings, from the middle outward. Each is pointed at `radius` from the middle.
+table Band  | age: Str | radius: F64 | edge: F64 | title: Str {
+  core      | "Edie"   | 20.0        | 42.0      | "As Edie saw it"
+  tent      | "14"     | 51.0        | 61.0      | "As told to Robin in the tent"
+  date      | "21"     | 70.0        | 80.0      | "As told to Sam on the first date"
+  interview | "26"     | 89.0        | 99.0      | "As told to Mrs. Okafor at the interview"
+  wedding   | "30"     | 108.0       | 118.0     | "As told to Robin and Sam at the wedding"
+  bedtime   | "38"     | 127.0       | 137.0     | "As told to Wren at bedtime"
+  drive     | "47"     | 146.0       | 156.0     | "As told to Wren in the car"
+  party     | "63"     | 165.0       | 175.0     | "As told to Mrs. Okafor and Robin at the party"
+  ward      | "76"     | 184.0       | 194.0     | "As told to Sam and Wren on the ward"
+  skin      | "You"    | 211.0       | 228.0     | "As you remember it"
+}
+
+// The picture outlines a ring in gold, so the outermost gold line is that ring's edge.
+fn outlined_band(tab: BrowserTab) -> Band? {
+  wait(1s)
+  scale = tab.bounding_box(css("canvas")).width / 960.0
+  Band.all.last_where(band => {
+    color = tab.color_at(css("canvas"), (480.0 + band.edge) * scale, 474.0 * scale)
+    color.r > 200 and color.g > 150 and color.b < 110
+  })
+}
+
+fn expect_shown(tab: BrowserTab, band: Band) {
+  expect marked_age(tab) == band.age
+  expect tab.texts(css("h3")) == [band.title]
+  expect tab.texts(css("tbody tr:last-child > :nth-child(3)"))
+    == [if band == :core { "Howling" } else { "Rain" }]
+  expect outlined_band(tab) == band
+}
+
+test "whatever the mouse and keys do, every part shows the ring pointed at, or else the held one" {
+  set_time_limit(180s)
+  var rng = random.new(each(1, 2, 3))
+  tab = open_rainy_pearl()
+  tab.set_reduced_motion(true)
+  save = tab.stored(:local, "pearl")
+  point_at_picture(tab, 900.0, 650.0)
+  var held = Band.skin, shown = Band.skin, under: Band? = none, is_down = false
+  for _ in 0..60 {
+    band = Band.all[rng.below(10)]
+    match rng.below(8) {
+      0..=2 => {
+        point_at_picture(tab, 480.0 - band.radius, 474.0)
+        if is_down { held = band }
+        (under, shown) = (band, band)
+      }
+      3 => {
+        point_at_picture(tab, 900.0, 650.0)
+        (under, shown) = (none, held)
+      }
+      _ if is_down => {
+        tab.pointer_up()
+        is_down = false
+      }
+      4 => {
+        tab.pointer_down()
+        is_down = true
+        held = under else held
+        shown = held
+      }
+      5 => {
+        tab.hover(css("h2"))
+        (under, shown) = (none, held)
+      }
+      6 => {
+        tab.click(band.age)
+        (under, held, shown) = (none, band, band)
+      }
+      else => {
+        tab.press_in(held.age, "right")
+        held = Band.all[(Int(held) + 1) % 10]
+        shown = held
+      }
+    }
+
+    expect_shown(tab, shown)
+  }
+
+  expect tab.stored(:local, "pearl") == save
 }
