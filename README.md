@@ -19,21 +19,21 @@ one has only been tried in Chromium.
    tent's. They could accept either, or object to both.
 2. **Should giving way count against the two stretches?** It doesn't, so one telling can have three
    or more. If it did, you sometimes couldn't agree with someone who's quoting you.
-3. **Should a click hold a ring of the pearl?** The choice follows the mouse, so on its way out
-   across the skin it goes back to "You". The ages beside the pearl do hold. Pointing could be only a
-   preview.
-4. **Should a save that was edited by hand be refused?** One with wasps at 14, or with five stretches
+3. **Should a save that was edited by hand be refused?** One with wasps at 14, or with five stretches
    in an interrupted draft, is read, and can be played to the end. Refusing those would tie every
    save to today's limits.
-5. **Should a save outlast a crash?** Stet's guide says that a browser that's killed can lose the
+4. **Should a save outlast a crash?** Stet's guide says that a browser that's killed can lose the
    last minute of saves. Its `:unsent` area doesn't, but existing saves would have to be moved there.
 
 ## How to play
 
 The story has five details, each with three versions. Choose a version of each, watch the picnic and
 your listener's face change, and tell it. If someone interrupts, give way or stick to your story.
-There's no score. At the end, point at the pearl's rings, or choose an age, to see each telling
-again. The game is saved in your browser as you go.
+There's no score. The game is saved in your browser as you go.
+
+At the end, each of the pearl's rings shows a telling again. Click or tap one, or choose its age, to
+hold it. A drag holds the last ring that it touched. Pointing only previews a ring, until you leave
+the pearl or choose an age. A new pearl, or a reload, holds "You".
 
 ## The rules
 
@@ -59,6 +59,8 @@ These are about the code in site/src/rules:
   than your memory, just when that leaves at most two stretches. Any other choice does nothing.
 - **Giving way takes one detail, exactly as it was heard, from someone in the room,** and only once
   you've been interrupted. It's the only way back to a forgotten version.
+- **A press on a ring holds it and shows it at once.** Pointing, or a press beside the pearl, never
+  changes which is held. You see the ring that you point at, and off the pearl the held one.
 - **No move panics.**
 
 These are about the whole page, and rest on Stet's experimental model of pages:
@@ -67,11 +69,13 @@ These are about the whole page, and rest on Stet's experimental model of pages:
   Both go through one function, `save_over`.
 - **Without a yes, the game that's handed to `save_over` has every telling of the one that it's meant
   to replace,** and it's never meant to replace a save that can't be read.
+- **Looking at the pearl never writes the save.**
 
 ### Where the proofs stop
 
 - They end at values: which story to show, who objects to what, and what each ring holds. Turning
-  those into words and pixels is only tested, and so is which move each button makes.
+  those into words and pixels is only tested, and so is which move each button makes. So are
+  finding the ring under the pointer, and telling a press from pointing.
 - They take the table of who's at each occasion as given. A test has its own copy.
 - That `save_over` writes only if the save is still the one that the player saw is only tested. A
   browser has no lock on it, so of two tabs' moves within a few milliseconds, one may be lost.
@@ -96,6 +100,8 @@ The page says when it can't read a save, and leaves it alone until you agree to 
   picnics above each ring of one pearl.
 - **The rest of the canvas:** that pearl's core, rings and beads, and each occasion's wall and
   listeners.
+- **Looking at the pearl:** through 180 random steps of the mouse and keys, the picture's outline,
+  the caption, the marked age and the table show the same ring. Taps and slides have their own test.
 - Every one of the 243 stories can become your memory within a life.
 - **Every button of each kind of screen,** apart from the pearl's ages: a double click counts once,
   and none replaces a save that its tab hasn't seen.
@@ -111,6 +117,8 @@ checked by eye.
 - "Twice running" means on two occasions in a row, whoever is listening, and goes detail by detail.
 - Edie's visit isn't a ninth telling, and doesn't change your memory.
 - Giving way isn't a stretch of your own, so it can take a draft past the limit of two.
+- Only the mouse's main button holds a ring. A finger that lands on the pearl slides over its rings,
+  and one that lands beside it can scroll the page.
 - If a tab has missed another's moves, its next press only brings it up to date. A yes to starting
   over does nothing if another tab has changed the game since the question was asked.
 

@@ -1,14 +1,16 @@
 // The game that's being played. It's kept in the browser, and is the same in every tab.
 import storage
 import ./rules/game { Game, Move }
-import ./rules/pearl { Ring }
+import ./rules/gaze { Gaze, Gesture }
 
 const save_key = "pearl"
 
-live slot = storage.slot(save_key, Game(), on.outside_change: look_at(:skin))
+live slot = storage.slot(save_key, Game(), on.outside_change: reset_gaze())
+
+var gaze = Gaze()
 
 // The layer of the sliced pearl that's being looked at.
-pub var ring = Ring.skin
+pub live ring = @gaze.ring()
 
 // This is none while there's a save that can't be read.
 pub live saved: Game? = if @slot.is_unreadable { none } else { @slot.value }
@@ -21,12 +23,18 @@ pub live occasion = @game.occasion()
 // The story that's drawn on the canvas and written beneath it.
 pub live shown = @game.shown(@ring)
 
-pub fn look_at(chosen: Ring) { @ring = chosen }
+pub fn look(gesture: Gesture) {
+  claim never uses Storage.set
+
+  @gaze.follow(gesture)
+}
+
+fn reset_gaze() { @gaze = Gaze() }
 
 // `seen` is what was saved when the player was asked.
 pub fn start_over(seen: Game?) {
   save_over(seen, Game())
-  @ring = :skin
+  reset_gaze()
 }
 
 pub fn play(move: Move) {

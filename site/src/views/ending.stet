@@ -37,13 +37,13 @@ pub view Ending() {
 
   <Heading title="The pearl you made"/>
   <p class="epilogue">{witness.epilogue(session.life.memory())}</p>
-  <p class="aside">"Each ring is a telling. Point at one, or choose an age."</p>
+  <p class="aside">"Each ring is a telling. Click one to hold it, or choose an age."</p>
   <tabs.Tabs
     id="rings"
     aria-label="Layers"
     items={pearl.rings}
     selected={session.ring}
-    on.select={session.look_at(value)}
+    on.select={session.look(:press(value))}
   >
     view label(ring) {
       match ring {

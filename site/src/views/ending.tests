@@ -21,16 +21,18 @@ test "the table sets each layer between Edie's version and yours" {
   expect tab.has_text(css(".epilogue"), "you kept some of it")
 }
 
-test "pointing at a ring chooses it, and pointing beside the pearl keeps the choice" {
+test "pointing at a ring previews it, and pointing beside the pearl goes back to the held one" {
   tab = slice_the_pearl()
   chosen = css("[role=tab][aria-selected=true]")
   expect tab.texts(chosen) == ["You"]
   point_at_picture(tab, 550.0, 474.0)
   expect tab.texts(chosen) == ["21"]
   point_at_picture(tab, 480.0, 474.0)
-  point_at_picture(tab, 900.0, 650.0)
   expect tab.texts(chosen) == ["Edie"]
   expect tab.texts(css(".story")) == [wording.in_full(story.original)]
+  point_at_picture(tab, 900.0, 650.0)
+  expect tab.texts(chosen) == ["You"]
+  expect tab.is_visible("Each ring is a telling. Click one to hold it, or choose an age.")
 }
 
 test "a second life starts with nothing told" {
@@ -108,6 +110,39 @@ test "a ring that's clicked is held while the mouse crosses the others, and unti
   expect marked_age(tab) == "You"
 }
 
+test "a chosen age comes back when the mouse jumps off the canvas" {
+  tab = open_rainy_pearl()
+  tab.click("30")
+  point_at_picture(tab, 480.0, 474.0)
+  expect tab.texts(css("h3")) == ["As Edie saw it"]
+  expect tab.texts(css("tbody tr:last-child")) == ["The ending Howling Howling Rain"]
+  tab.hover(css("table"))
+  expect marked_age(tab) == "30"
+  expect tab.texts(css("tbody tr:last-child")) == ["The ending Howling Rain Rain"]
+}
+
+test "the keyboard chooses an age at once, wherever the mouse is resting" {
+  set_time_limit(120s)
+  tab = open_rainy_pearl()
+  for resting in [Band.core, Band.wedding, Band.bedtime] {
+    tab.click("30")
+    point_at_picture(tab, 480.0 + resting.radius, 474.0)
+    tab.press("right")
+    expect tab.texts(css("h3")) == ["As told to Wren at bedtime"]
+    tab.hover(css("table"))
+    expect tab.texts(css("h3")) == ["As told to Wren at bedtime"]
+  }
+}
+
+test "a finger beside the pearl scrolls the page, and leaves the ring as it was" {
+  tab = open_rainy_pearl()
+  tab.resize(390, 664)
+  tab.finger_down(css("canvas"), 30.0, 250.0)
+  tab.finger_move(css("canvas"), 30.0, 50.0)
+  tab.finger_up()
+  expect tab.bounding_box(css("h1")).y < -100.0 and marked_age(tab) == "You"
+}
+
 // The ages are written up the pearl from its core, so that's a likely way to slide.
 test "a finger holds the ring that it taps, or the last that it slides to in any direction" {
   set_time_limit(120s)
@@ -159,6 +194,9 @@ fn expect_shown(tab: BrowserTab, band: Band) {
   expect outlined_band(tab) == band
 }
 
+// A press on words could pick up a selection, and the browser keeps such a drag to itself.
+fn point_at_margin(tab: BrowserTab) { tab.point_at(css("main"), 10.0, 300.0) }
+
 test "whatever the mouse and keys do, every part shows the ring pointed at, or else the held one" {
   set_time_limit(180s)
   var rng = random.new(each(1, 2, 3))
@@ -190,11 +228,13 @@ test "whatever the mouse and keys do, every part shows the ring pointed at, or e
         shown = held
       }
       5 => {
-        tab.hover(css("h2"))
+        point_at_margin(tab)
         (under, shown) = (none, held)
       }
       6 => {
         tab.click(band.age)
+        expect_shown(tab, band)
+        point_at_margin(tab)  // Otherwise the next press would click that age again.
         (under, held, shown) = (none, band, band)
       }
       else => {

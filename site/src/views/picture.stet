@@ -3,6 +3,7 @@ import browser
 import ../art/brush { Brush }
 import ../art/slice
 import ../art/theater { Theater }
+import ../rules/pearl { Ring }
 import ../script/wording
 import ../session
 
@@ -33,21 +34,47 @@ fn fit_to_screen(canvas: HTMLCanvasElement, brush: Brush) {
   brush.pen.set_transform(scale, 0, 0, scale, 0, 0)
 }
 
-fn point_at_pearl(event: PointerEvent) {
-  if session.stage != :sliced { return }
-  scale = theater.width / event.width
-  session.look_at(slice.ring_at(event.x * scale, event.y * scale) else return)
+// The ring at a point of a canvas that's `width` pixels across.
+fn ring_under(x: F64, y: F64, width: F64) -> Ring? {
+  if session.stage != :sliced { return none }
+  scale = theater.width / width
+  slice.ring_at(x * scale, y * scale)
+}
+
+fn follow_pointer(event: PointerEvent) {
+  ring = ring_under(event.x, event.y, event.width)
+
+  // A finger or a pen that's touching counts as the main button.
+  is_down = browser.event_of(event.handle)?.as<MouseEvent>()?.buttons == 1
+  session.look(if is_down { :press(ring) } else { :point(ring) })
+}
+
+// A finger that lands on the pearl slides over its rings. One that lands beside it can still scroll.
+fn keep_touches_on_pearl(canvas: HTMLCanvasElement) {
+  canvas.on_touchstart(event => {
+    box = canvas.get_bounding_client_rect()
+    for touch in event.changed_touches {
+      ring = ring_under(touch.client_x - box.left, touch.client_y - box.top, box.width)
+      if ring is not none { event.prevent_default() }
+    }
+  }, passive: false)
 }
 
 pub view Picture() {
+  claim never uses Storage.set
+
   <canvas
     width="960"
     height="720"
     role="img"
     aria-label="A drawing of this story: {wording.in_full(session.shown)}"
     class.sliced={session.stage == :sliced}
-    on.pointerdown={point_at_pearl(event)}
-    on.pointermove={point_at_pearl(event)}
-    on.mount={await animate(element)}
+    on.pointerdown={follow_pointer(event)}
+    on.pointermove={follow_pointer(event)}
+    on.pointerleave={session.look(:point(none))}
+    on.mount={
+      keep_touches_on_pearl(element)
+      await animate(element)
+    }
   ></canvas>
 }
