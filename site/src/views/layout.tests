@@ -1,0 +1,82 @@
+// What the player can see without scrolling.
+import test_tabs { BoundingBox, BrowserTab, css }
+import ../playing { load, open }
+import ../rules/samples { game_after, rain }
+
+with test_tabs
+
+// Two lines of the largest type that a chapter begins with.
+const two_lines = 62.0
+
+// What's said or what happens, as against a hint in small type.
+const words = ".chapter > p:not(.aside), blockquote p"
+
+data Screen { tab: BrowserTab, width: Int, height: Int }
+
+fn open_at(size: (Int, Int)) -> Screen {
+  (width, height) = size
+  tab = open()
+  tab.resize(width, height)
+  Screen { tab, width, height }
+}
+
+fn Screen.holds(self, box: BoundingBox) -> Bool {
+  box.x >= 0.0
+    and box.x + box.width <= F64(@width)
+    and box.y >= 0.0
+    and box.y + box.height <= F64(@height)
+}
+
+fn Screen.expect_picture(self) {
+  picture = @tab.bounding_box(css("canvas"))
+  expect @holds(picture) and picture.width >= 288.0
+  expect not picture.overlaps(@tab.bounding_box(css("main > header")))
+}
+
+fn Screen.expect_uncovered(self, box: BoundingBox) {
+  expect @holds(box)
+  for other in @tab.bounding_boxes(css("main > header, canvas, figcaption")) {
+    expect not other.overlaps(box)
+  }
+}
+
+fn Screen.go_on(self, button: Str) {
+  is_between_replies = @tab.is_visible("Go on")
+  @tab.click(button)
+  @expect_picture()
+  first = @tab.bounding_boxes(css(words))[0]
+  @expect_uncovered(BoundingBox { ..first, height: min(first.height, two_lines) })
+  if not is_between_replies { @expect_uncovered(@tab.bounding_box(css("#chapter"))) }
+  expect @tab.is_visible(css(".story")) and not @tab.overflows_horizontally(css("html"))
+}
+
+test "on a phone, each press of the rainy life shows the picture and the new words" {
+  set_time_limit(180s)
+  screen = open_at(each((320, 568), (375, 553), (667, 375), (844, 390)))
+  tab = screen.tab
+  screen.go_on("Grow up")
+  for count in 0..8 {
+    tab.click("Rain")
+    screen.expect_picture()
+    screen.go_on("Tell it this way")
+    if count == 0 {
+      expect tab.texts(css("h2")) == ["The tent"]
+      expect tab.texts(css(words))[0].starts_with("“Is that all?” says Robin")
+    }
+
+    screen.go_on("Let the years pass")
+  }
+
+  screen.go_on("Tell her the truth")
+  for _ in 0..4 { screen.go_on("Go on") }
+  screen.go_on("Slice the pearl")
+}
+
+test "on a phone, Robin can be seen to interrupt at the wedding" {
+  screen = open_at((375, 553))
+  load(screen.tab, game_after([rain; 3]))
+  screen.tab.click("Dropped")
+  screen.go_on("Tell it this way")
+  expect screen.tab.texts(css("h2")) == ["The wedding"]
+  expect screen.tab.texts(css(words))[0].starts_with("“Hang on.")
+}
