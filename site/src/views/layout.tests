@@ -1,7 +1,7 @@
 // What the player can see without scrolling.
 import test_tabs { BoundingBox, BrowserTab, css }
-import ../playing { load, open }
-import ../rules/samples { game_after, rain }
+import ../playing { buttons, load, open }
+import ../rules/samples { every_screen, game_after, rain }
 
 with test_tabs
 
@@ -41,8 +41,9 @@ fn Screen.expect_uncovered(self, box: BoundingBox) {
 }
 
 fn Screen.go_on(self, button: Str) {
-  is_between_replies = @tab.is_visible("Go on")
+  is_between_replies = @tab.name_of(button) == "Go on"
   @tab.click(button)
+  if @tab.is_visible("Go back to the picnic") { @tab.click("Go back to the picnic") }
   @expect_picture()
   first = @tab.bounding_boxes(css(words))[0]
   @expect_uncovered(BoundingBox { ..first, height: min(first.height, two_lines) })
@@ -79,4 +80,40 @@ test "on a phone, Robin can be seen to interrupt at the wedding" {
   screen.go_on("Tell it this way")
   expect screen.tab.texts(css("h2")) == ["The wedding"]
   expect screen.tab.texts(css(words))[0].starts_with("“Hang on.")
+}
+
+fn Screen.choose(self, version: Str) {
+  @tab.hover(version)
+  before = @tab.bounding_box(version)
+  @tab.click(version)
+  expect @tab.bounding_box(version) == before
+  @expect_picture()
+  @tab.scroll_by(version, 0.0, 2000.0)
+  @expect_picture()
+}
+
+// Phones both ways up, tablets and laptops, and the tightest window of each layout.
+const windows = [
+  (320, 568), (375, 553), (559, 568), (560, 568), (600, 592), (768, 1024),
+  (667, 375), (932, 430), (1400, 375), (895, 591), (896, 592), (1280, 600), (1280, 800),
+]
+
+test "in any window, every button of every screen leaves the picture and any new words in view" {
+  set_time_limit(240s)
+  screen = open_at(each(windows))
+  tab = screen.tab
+  for game in every_screen() {
+    load(tab, game)
+    for button in buttons(tab) {
+      load(tab, game)
+      is_version = tab.attribute(button, "aria-pressed") is not none
+      if is_version {
+        screen.choose(button)
+      } else {
+        // The player may have read to the very end first.
+        tab.scroll_by(button, 0.0, 2000.0)
+        screen.go_on(button)
+      }
+    }
+  }
 }
