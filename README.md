@@ -35,6 +35,11 @@ At the end, each of the pearl's rings shows a telling again. Click or tap one, o
 hold it. A drag holds the last ring that it touched. Pointing only previews a ring, until you leave
 the pearl or choose an age. A new pearl, or a reload, holds "You".
 
+After each press that goes on, you see the whole picture, the chapter's title and the first two lines
+of its words. Between Edie's replies, the title may be out of view. The picture also stays in view
+while you choose. That holds from 320 by 568 upright, from 667 by 375 sideways, and at 375 by 553. In
+a narrow or a short window the caption follows the chapter, or the prologue's first paragraph.
+
 ## The rules
 
 ### Proved
@@ -105,7 +110,9 @@ The page says when it can't read a save, and leaves it alone until you agree to 
 - Every one of the 243 stories can become your memory within a life.
 - **Every button of each kind of screen,** apart from the pearl's ages: a double click counts once,
   and none replaces a save that its tab hasn't seen.
-- Saving, reloading, full storage, playing in two tabs, starting over and fitting a phone.
+- **What's in view** after each of those buttons, in 13 sizes of window, and through one whole life
+  on four phones.
+- Saving, reloading, full storage, playing in two tabs and starting over.
 
 The settings, the requests, the animation and the finer drawing, including how faces look, were only
 checked by eye.
@@ -117,6 +124,7 @@ checked by eye.
 - "Twice running" means on two occasions in a row, whoever is listening, and goes detail by detail.
 - Edie's visit isn't a ninth telling, and doesn't change your memory.
 - Giving way isn't a stretch of your own, so it can take a draft past the limit of two.
+- Giving way and starting over count as going on, so they bring the top of the chapter into view.
 - Only the mouse's main button holds a ring. A finger that lands on the pearl slides over its rings,
   and one that lands beside it can scroll the page.
 - If a tab has missed another's moves, its next press only brings it up to date. A yes to starting

@@ -73,7 +73,7 @@ h1 {
   box-shadow: 0 0 0.6rem var(--gold);
 }
 
-figure { margin: 0 }
+figure { position: sticky; top: 1rem; align-self: start; margin: 0 }
 
 canvas {
   display: block;
@@ -280,27 +280,68 @@ canvas.sliced { cursor: crosshair; touch-action: pan-y }
 
 @keyframes appear { from { opacity: 0 } }
 
-/* On a phone the picture stays in view above the choices, so that each one can be seen to work. */
-@media (width < 56rem) {
-  main { grid-template-columns: minmax(0, 36rem); gap: 0.8rem; padding: 0.75rem 1rem 2rem }
-  main > header { flex-wrap: wrap; justify-content: space-between }
+/* In a narrow or a short window, the caption follows the chapter, so that new words come first. The
+   picture stays in view above them, and leaves room for the masthead, a title and a few lines. */
+@media (width < 56rem) or (height < 37rem) {
+  main {
+    --column: min(100vw - 2rem, clamp(18rem, (100svh - 18.5rem) * 4 / 3, 36rem));
+    grid-template-columns: minmax(0, var(--column));
+    gap: 0 1.25rem;
+    padding: 0.75rem 1rem;
+  }
+
+  main > header {
+    position: relative;
+    z-index: 2;
+    flex-wrap: wrap;
+    justify-content: space-between;
+    gap: 0.5rem;
+  }
+
+  main > header, canvas { margin-bottom: 0.8rem }
+  h1 { font-size: 1.25rem }
   .years { flex-basis: 100%; order: 1 }
   figure { display: contents }
+  canvas { position: sticky; top: 0; z-index: 1; box-shadow: 0 -0.5rem 0 0.8rem var(--night) }
+  .chapter { grid-area: 3 / -2 }
+  .chapter :is(button, .reply) { scroll-margin-top: calc(var(--column) * 3 / 4 + 0.8rem) }
 
   figcaption {
-    min-height: 10.6rem;
-    margin: 0;
-    padding-bottom: 0.8rem;
-    border-bottom: 1px solid var(--edge);
+    grid-area: 4 / -2;
+    margin-top: 1rem;
+    padding-top: 0.8rem;
+    border-top: 1px solid var(--edge);
   }
+
+  /* There's room for the longest story, or a shorter one would scroll the choices under a finger. */
+  main:has(.details, .sliced) figcaption { min-height: 15rem }
+
+  /* The prologue needs its story before you go on, so it leaves a row for it after one paragraph. */
+  main:has(.rules) .chapter { display: grid; grid-template-rows: subgrid; grid-row-end: span 7 }
+  main:has(.rules) .chapter::before { content: ""; grid-row: 3 }
+  main:has(.rules) .go-on { justify-self: start }
+  main:has(.rules) figcaption { position: relative; grid-row: 5; margin-block: 0.5rem }
 
   .story { font-size: 1rem }
   .detail { grid-template-columns: 3.6rem repeat(3, minmax(0, 1fr)) }
   .version { font-size: 0.92rem }
 }
 
-@media (width < 56rem) and (aspect-ratio < 3 / 4) {
-  canvas { position: sticky; top: 0; z-index: 1; box-shadow: 0 -0.5rem 0 0.8rem var(--night) }
-  .chapter button { scroll-margin-top: 75vw }
-  main > header { position: relative; z-index: 2 }
+/* Sideways, the picture stays beside the words. */
+@media (width >= 40rem) and (height < 37rem) {
+  main {
+    grid-template-columns: minmax(0, calc((100svh - 5rem) * 4 / 3)) minmax(0, 30rem);
+    grid-template-rows: repeat(9, auto) 1fr;
+  }
+
+  main > header { flex-wrap: nowrap }
+  .years { flex-basis: 0; order: 0 }
+  canvas { grid-area: 2 / 1 / -1; top: 0.75rem; box-shadow: none }
+  .chapter :is(button, .reply) { scroll-margin-top: 0.75rem }
+}
+
+/* In a window this small, such as one that's zoomed far in, it would hide most of the words. */
+@media (width < 40rem) and (height < 26rem) {
+  canvas { position: static }
+  .chapter :is(button, .reply) { scroll-margin-top: 0 }
 }

@@ -1,7 +1,7 @@
 // Listeners interrupt, and the player gives way to them or doesn't.
 import ../rules/listeners
 import ../rules/occasion { Listener, Occasion }
-import ../rules/story { Story }
+import ../rules/story { Detail, Story }
 import ../script/objections
 import ../script/scenes
 import ../script/wording
@@ -23,6 +23,12 @@ pub view Challenge(occasion: Occasion, draft: Story) {
   }
 }
 
+// What's said changes from the top down, since pleasing one listener may upset the other.
+fn give_way(listener: Listener, detail: Detail) {
+  session.play(:give_way(listener, detail))
+  Window.scroll_to("top")
+}
+
 view Objections(listener: Listener, draft: Story) {
   live name = scenes.name(listener)
   live disputed = listeners.disputed(session.life, listener, draft)
@@ -36,7 +42,7 @@ view Objections(listener: Listener, draft: Story) {
           <button
             class="small"
             aria-label="Give way to {@name}: {wording.question(detail)}"
-            on.click={session.play(:give_way(listener, detail))}
+            on.click={give_way(listener, detail)}
           >
             "Give way"
           </button>

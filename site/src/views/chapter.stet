@@ -25,8 +25,9 @@ action go_on() {
   was_comparing = session.stage is :comparing(_)
   session.play(:go_on)
   if was_comparing and session.stage is :comparing(_) {
-    // It's still the same conversation, so the focus and the scroll stay where they are.
+    // It's still the same conversation, so the focus stays, and the page scrolls only if it has to.
     Window.focus("go-on")
+    Window.scroll_into_view("reply")
   } else {
     await show_heading()
   }

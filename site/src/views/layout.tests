@@ -94,7 +94,7 @@ fn Screen.choose(self, version: Str) {
 
 // Phones both ways up, tablets and laptops, and the tightest window of each layout.
 const windows = [
-  (320, 568), (375, 553), (559, 568), (560, 568), (600, 592), (768, 1024),
+  (320, 568), (375, 553), (560, 568), (640, 568), (600, 592), (768, 1024),
   (667, 375), (932, 430), (1400, 375), (895, 591), (896, 592), (1280, 600), (1280, 800),
 ]
 

@@ -23,7 +23,7 @@ pub view Comparison(detail: Detail) {
   live memory = session.life.memory()
 
   <Heading title="The other witness"/>
-  <div class="reply" aria-live="polite">
+  <div id="reply" class="reply" aria-live="polite">
     <Speech key={detail} speaker="Edie" words={witness.reply(detail, @memory.at(detail))}/>
   </div>
   <dl class="verdicts">
