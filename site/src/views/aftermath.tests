@@ -1,6 +1,6 @@
 import test_tabs { css }
-import ../playing { load, open }
-import ../rules/samples { polished_toward }
+import ../playing { load, open, tell }
+import ../rules/samples { game_after, polished_toward, rain }
 import ../rules/story { Polish, original }
 
 with test_tabs
@@ -101,4 +101,12 @@ test "on the ward, Sam reacts to the ending" {
     "“Till sunset,” says Sam, eyes closed, smiling. You stay until yours is the only hand "
       + "that’s holding on. You wouldn’t take back a word.",
   ]
+}
+
+test "on the ward, Sam dies after Laughter, and isn't said to keep it" {
+  tab = open()
+  load(tab, game_after([rain; 7]))
+  tell(tab, ["Laughter"])
+  expect tab.has_text(css(".reaction"), "yours is the only hand that’s holding on")
+  expect tab.texts(css(".aside")) == ["Wren will keep it exactly as you told it."]
 }
