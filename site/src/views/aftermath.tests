@@ -110,3 +110,25 @@ test "on the ward, Sam dies after Laughter, and isn't said to keep it" {
   expect tab.has_text(css(".reaction"), "yours is the only hand that’s holding on")
   expect tab.texts(css(".aside")) == ["Wren will keep it exactly as you told it."]
 }
+
+test "each occasion says who will keep the story, however it went down" {
+  set_time_limit(120s)
+  keepers = [
+    "Robin",
+    "Sam",
+    "Mrs. Okafor",
+    "Robin and Sam",
+    "Wren",
+    "Wren",
+    "Mrs. Okafor and Robin",
+    "Wren",
+  ]
+  tab = open()
+  for i, names in keepers {
+    for polish in Polish.all {
+      told = original.changed(scenes.scene(Occasion.all[i]).minds, polish)
+      load(tab, polished_toward(told, i + 1))
+      expect tab.texts(css(".aside")) == ["{names} will keep it exactly as you told it."]
+    }
+  }
+}
