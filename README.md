@@ -122,6 +122,7 @@ checked by eye.
 - Someone who hears the story twice keeps the later version, so they don't raise an old objection
   again.
 - "Twice running" means on two occasions in a row, whoever is listening, and goes detail by detail.
+- On the ward only Wren is said to keep the story, whatever was told. The pearl names Sam too.
 - Edie's visit isn't a ninth telling, and doesn't change your memory.
 - Giving way isn't a stretch of your own, so it can take a draft past the limit of two.
 - Giving way and starting over count as going on, so they bring the top of the chapter into view.

@@ -16,6 +16,11 @@ pub fn audience_names(occasion: Occasion) -> Text {
   occasion.audience().map(listener => name(listener)).join(" and ")
 }
 
+// Sam hears the story on the ward, but won't live to keep it.
+pub fn keeper_names(occasion: Occasion) -> Text {
+  if occasion == :hospital { name(:wren) } else { audience_names(occasion) }
+}
+
 pub fn scene(occasion: Occasion) -> Scene {
   match occasion {
     :tent => Scene {

@@ -19,7 +19,7 @@ pub view Aftermath(occasion: Occasion) {
 
   <Heading title={scenes.scene(occasion).title}/>
   <p class="reaction">{reactions.reaction(occasion, @layer.told).text}</p>
-  <p class="aside">"{scenes.audience_names(occasion)} will keep it exactly as you told it."</p>
+  <p class="aside">"{scenes.keeper_names(occasion)} will keep it exactly as you told it."</p>
   <ul class="changes">
     for detail in Detail.all {
       told = @layer.told.at(detail)

@@ -134,7 +134,7 @@ test "on the ward, Sam has the wedding and Wren has the drive home" {
   expect objections_of(tab, "Sam") == ["You said it fell in the grass.", "You said you howled."]
   expect objections_of(tab, "Wren").is_empty()
   tab.click("Stick to your story")
-  expect tab.texts(css(".aside")) == ["Sam and Wren will keep it exactly as you told it."]
+  expect tab.texts(css(".aside")) == ["Wren will keep it exactly as you told it."]
   expect tab.texts(css(".changes li"))
     == ["The ending: Rain. Only words, and nobody will ask again."]
 }
