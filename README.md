@@ -29,6 +29,7 @@ one has only been tried in Chromium.
 
 The story has five details, each with three versions. Choose a version of each, watch the picnic and
 your listener's face change, and tell it. If someone interrupts, give way or stick to your story.
+Gold words in the caption differ from your memory, and a note says so whenever there are any.
 There's no score. The game is saved in your browser as you go.
 
 At the end, each of the pearl's rings shows a telling again. Click or tap one, or choose its age, to

@@ -20,7 +20,7 @@
 main {
   display: grid;
   grid-template-columns:
-    minmax(0, clamp(30rem, (100dvh - 14rem) * 4 / 3, 64rem))
+    minmax(0, clamp(30rem, (100dvh - 15.5rem) * 4 / 3, 64rem))
     clamp(23rem, 37.5vw, 30rem);
   justify-content: center;
   gap: 1rem 2.5rem;
@@ -94,6 +94,8 @@ figcaption { margin-top: 0.9rem; color: inherit }
   text-decoration: underline dotted;
   text-underline-offset: 0.2em;
 }
+
+.gold-note { margin-top: 0.4rem; font: 0.85rem var(--font-sans); color: var(--faint) }
 
 h3, .chapter hgroup p, cite, dt, .detail > span {
   font: 600 0.68rem / 1.3 var(--font-sans);

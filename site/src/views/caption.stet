@@ -1,4 +1,4 @@
-// The words under the picture, which tell the same story.
+// The words that go with the picture, which tell the same story.
 import ../rules/pearl { Ring }
 import ../rules/story { Detail }
 import ../script/objections
@@ -24,6 +24,8 @@ fn title_of(ring: Ring) -> Text {
 }
 
 pub view Caption() {
+  live marked = session.shown.differences(session.life.memory())
+
   <figcaption>
     <h3>{@title}</h3>
     <p class="story">
@@ -31,13 +33,16 @@ pub view Caption() {
       for detail in Detail.all {
         polish = session.shown.at(detail)
         {wording.lead_in(detail)}
-        if polish == session.life.memory().at(detail) {
-          {wording.phrase(detail, polish)}
-        } else {
+        if @marked.has(detail) {
           <mark>{wording.phrase(detail, polish)}</mark>
+        } else {
+          {wording.phrase(detail, polish)}
         }
       }
       "."
     </p>
+    if not @marked.is_empty() {
+      <p class="gold-note">"Gold marks what differs from your memory."</p>
+    }
   </figcaption>
 }

@@ -49,7 +49,8 @@ fn follow_pointer(event: PointerEvent) {
   session.look(if is_down { :press(ring) } else { :point(ring) })
 }
 
-// A finger that lands on the pearl slides over its rings. One that lands beside it can still scroll.
+// A finger that lands on the pearl slides over its rings. One that lands beside it can still
+// scroll.
 fn keep_touches_on_pearl(canvas: HTMLCanvasElement) {
   canvas.on_touchstart(event => {
     box = canvas.get_bounding_client_rect()
