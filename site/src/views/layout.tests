@@ -1,5 +1,6 @@
 // What the player can see without scrolling.
 import test_tabs { BoundingBox, BrowserTab, css }
+import ../art/slice
 import ../playing { buttons, load, open }
 import ../rules/samples { every_screen, game_after, rain }
 
@@ -116,4 +117,21 @@ test "in any window, every button of every screen leaves the picture and any new
       }
     }
   }
+}
+
+test "a double press that slices the pearl doesn't hold the ring that scrolls under it" {
+  var game = game_after([rain; 8])
+  while game.stage != :comparing(:ending) { game.play(:go_on) }
+  tab = open_at((375, 553)).tab
+  load(tab, game)
+  tab.scroll_by(css("canvas"), 0.0, 2000.0)
+  button = tab.bounding_box("Slice the pearl")
+  tab.point_at("Slice the pearl", 140.0, 3.0)
+  tab.double_click("Slice the pearl")
+
+  picture = tab.bounding_box(css("canvas"))
+  (x, y) = (button.x + 140.0 - picture.x, button.y + 3.0 - picture.y)
+  expect slice.ring_at(x * 960.0 / picture.width, y * 960.0 / picture.width) is some(:telling(_))
+  tab.hover(css("h2"))
+  expect tab.texts(css("h2, h3")) == ["As you remember it", "The pearl you made"]
 }
