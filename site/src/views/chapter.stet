@@ -16,12 +16,24 @@ pub view Speech(speaker: Str, words: Str) {
 // Going on can't be undone. The key gives each step a button of its own, since the page drops the
 // second half of a double click or tap only if it lands on a new control.
 pub view GoOn(label: Str) {
-  <button id="go-on" key={session.game} class="primary go-on" on.click={go_on()}>{label}</button>
+  <button id="go-on" key={session.game} class="primary go-on" on.click={go_on(event)}>
+    {label}
+  </button>
 }
 
-action go_on() {
+var last_press: PointerEvent? = none
+
+// The page only drops a second click. This is for whatever hears the pointer itself.
+pub fn repeats_going_on(event: PointerEvent) -> Bool {
+  first = @last_press else return false
+  distance = (event.client_x - first.client_x).hypot(event.client_y - first.client_y)
+  event.time_stamp - first.time_stamp < 500.0 and distance < 24.0
+}
+
+action go_on(press: PointerEvent) {
   restart if running
 
+  @last_press = press
   was_comparing = session.stage is :comparing(_)
   session.play(:go_on)
   if was_comparing and session.stage is :comparing(_) {

@@ -1,6 +1,5 @@
 // What the player can see without scrolling.
-import test_tabs { BoundingBox, BrowserTab, css }
-import ../art/slice
+import test_tabs { BoundingBox, BrowserTab, css, wait }
 import ../playing { buttons, load, open }
 import ../rules/samples { every_screen, game_after, rain }
 
@@ -119,19 +118,31 @@ test "in any window, every button of every screen leaves the picture and any new
   }
 }
 
+fn tap_at(tab: BrowserTab, target: Str, x: F64, y: F64) {
+  tab.finger_down(target, x, y)
+  tab.finger_up()
+}
+
 test "a double press that slices the pearl doesn't hold the ring that scrolls under it" {
   var game = game_after([rain; 8])
   while game.stage != :comparing(:ending) { game.play(:go_on) }
   tab = open_at((375, 553)).tab
   load(tab, game)
+  picture = tab.bounding_box(css("canvas"))
   tab.scroll_by(css("canvas"), 0.0, 2000.0)
   button = tab.bounding_box("Slice the pearl")
-  tab.point_at("Slice the pearl", 140.0, 3.0)
-  tab.double_click("Slice the pearl")
-
-  picture = tab.bounding_box(css("canvas"))
   (x, y) = (button.x + 140.0 - picture.x, button.y + 3.0 - picture.y)
-  expect slice.ring_at(x * 960.0 / picture.width, y * 960.0 / picture.width) is some(:telling(_))
-  tab.hover(css("h2"))
+  if each(false, true) {
+    tab.point_at("Slice the pearl", 140.0, 3.0)
+    tab.double_click("Slice the pearl")
+  } else {
+    tap_at(tab, "Slice the pearl", 140.0, 3.0)
+    tap_at(tab, css("canvas"), x + 4.0, y - 4.0)
+  }
+
   expect tab.texts(css("h2, h3")) == ["As you remember it", "The pearl you made"]
+
+  wait(1s)
+  tap_at(tab, css("canvas"), x, y)
+  expect tab.has_text(css("h3"), "As told to")
 }

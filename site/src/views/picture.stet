@@ -6,6 +6,7 @@ import ../art/theater { Theater }
 import ../rules/pearl { Ring }
 import ../script/wording
 import ../session
+import ./chapter
 
 fn animate(canvas: HTMLCanvasElement) {
   brush = Brush { pen: canvas.get_context("2d") else return }
@@ -42,6 +43,8 @@ fn ring_under(x: F64, y: F64, width: F64) -> Ring? {
 }
 
 fn follow_pointer(event: PointerEvent) {
+  // Slicing the pearl can scroll it under the second half of a double tap.
+  if chapter.repeats_going_on(event) { return }
   ring = ring_under(event.x, event.y, event.width)
 
   // A finger or a pen that's touching counts as the main button.
