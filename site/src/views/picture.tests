@@ -217,3 +217,32 @@ fn hex_at(tab: BrowserTab, x: F64, y: F64) -> Text {
   color = color_at(tab, x, y)
   "{color.r.hex(2)}{color.g.hex(2)}{color.b.hex(2)}"
 }
+
+// How many pixels wide the word "polished" is, under the last swatch of the pearl's key.
+fn width_of_polished(tab: BrowserTab) -> F64 {
+  pixel = 960.0 / tab.bounding_box(css("canvas")).width
+  var swatch = 480.0
+  while not [112.0, 120.0, 128.0, 136.0, 144.0].all(x => color_at(tab, x, swatch).g > 210) {
+    swatch += pixel
+  }
+
+  columns = List.filled_by((230.0 / pixel).to_int_clamped(0, 960), i => i)
+  inked = columns.filter(
+    i => [36.0, 44.0, 52.0].any(down => color_at(tab, F64(i) * pixel, swatch + down).g > 80)
+  )
+  [first, .., last] = inked else return 0.0
+  F64(last - first + 1)
+}
+
+test "the pearl's key is in type of at least 12 pixels, on a phone too" {
+  set_time_limit(120s)
+  (width, height) = each((390, 664), (320, 568), (667, 375), (896, 592), (1280, 800))
+  tab = open()
+  tab.resize(width, height)
+  tab.set_reduced_motion(true)
+  load(tab, samples.rainy_pearl())
+  wait(2s)
+
+  // At 12 pixels the word is 41 wide in the narrowest of our fonts, of which these rows see 39.
+  expect width_of_polished(tab) >= 39.0
+}
