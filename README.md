@@ -105,7 +105,7 @@ The page says when it can't read a save, and leaves it alone until you agree to 
   version, with the animation held still. So are some drafts, each of Edie's corrections, and both
   picnics above each ring of one pearl.
 - **The rest of the canvas:** that pearl's core, rings and beads, and each occasion's wall and
-  listeners.
+  listeners. The pearl's key has type of at least 12 pixels, by the width of one word in five windows.
 - **Looking at the pearl:** through 180 random steps of the mouse and keys, the picture's outline,
   the caption, the marked age and the table show the same ring. Taps and slides have their own test.
 - Every one of the 243 stories can become your memory within a life.

@@ -73,6 +73,12 @@ pub fn Brush.label(self, text: Str, x: F64, y: F64, color: Str, size: Int = 19) 
   @pen.fill_text(text, x, y)
 }
 
+// The smallest size of label that's this many CSS pixels on the screen.
+pub fn Brush.size_for(self, pixels: F64) -> Int {
+  size = pixels * window.device_pixel_ratio / @pen.get_transform().a
+  size.ceil().to_int() else panic("the brush has no scale")
+}
+
 // Writes along a circle around the origin, and keeps the letters upright on its lower half.
 pub fn Brush.curved_label(self, text: Str, radius: F64, angle: F64, color: Str, size: Int = 22) {
   @set_font(size)

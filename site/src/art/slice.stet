@@ -152,16 +152,27 @@ fn draw_whole(brush: Brush, life: Life, time: F64) {
   })
 }
 
+// On a small canvas the type grows, so that it can still be read, and the rows spread out to suit.
 fn draw_legend(brush: Brush) {
+  size = max(21, brush.size_for(12.0))
+  growth = F64(size - 21)
+  x = 122.0 + growth * 0.6
   for i, polish in Polish.all {
-    y = 372.0 + F64(i) * 82.0
-    brush.line("M100 {y} h44", color(polish), 18.0)
-    brush.label(meaning(polish), 122.0, y + 27.0, "#cfc5da", size: 21)
+    y = 454.0 + F64(i - 1) * (82.0 + growth * 1.5)
+    brush.line("M{x - 22.0} {y} h44", color(polish), 18.0)
+    brush.label(meaning(polish), x, y + 27.0 + growth / 2.0, "#cfc5da", size: size)
   }
 
-  draw_bead(brush, 838.0, 442.0)
-  brush.label("told twice running,", 838.0, 470.0, "#cfc5da", size: 21)
-  brush.label("and memory changed", 838.0, 495.0, "#cfc5da", size: 21)
+  lines = if size <= 24 {
+    "told twice running,\nand memory changed"
+  } else {
+    "told twice\nrunning,\nand memory\nchanged"
+  }
+
+  draw_bead(brush, 838.0, 442.0 - growth / 2.0)
+  for i, line in lines.lines() {
+    brush.label(line, 838.0, 470.0 + F64(i * (size + 4)), "#cfc5da", size: size)
+  }
 }
 
 test "a point is in the ring that's drawn there" {

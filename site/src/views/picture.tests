@@ -236,9 +236,10 @@ fn width_of_polished(tab: BrowserTab) -> F64 {
 
 test "the pearl's key is in type of at least 12 pixels, on a phone too" {
   set_time_limit(120s)
-  (width, height) = each((390, 664), (320, 568), (667, 375), (896, 592), (1280, 800))
+  (width, height, ratio) =
+    each((390, 664, 3.0), (320, 568, 2.0), (667, 375, 2.0), (896, 592, 1.0), (1280, 800, 1.0))
   tab = open()
-  tab.resize(width, height)
+  tab.resize(width, height, pixel_ratio: ratio)
   tab.set_reduced_motion(true)
   load(tab, samples.rainy_pearl())
   wait(2s)
