@@ -1,7 +1,8 @@
 // What the player can see without scrolling.
-import test_tabs { BoundingBox, BrowserTab, css, wait }
+import test_tabs { BoundingBox, BrowserTab, css, open_blank_tab, wait }
 import ../playing { buttons, load, open }
-import ../rules/samples { every_screen, game_after, rain }
+import ../rules/samples { every_screen, game_after, polished_toward, rain }
+import ../rules/story { Story }
 
 with test_tabs
 
@@ -80,6 +81,30 @@ test "on a phone, Robin can be seen to interrupt at the wedding" {
   screen.go_on("Tell it this way")
   expect screen.tab.texts(css("h2")) == ["The wedding"]
   expect screen.tab.texts(css(words))[0].starts_with("“Hang on.")
+}
+
+test "on a touch screen, a long story and its interruptions leave all that in view too" {
+  set_time_limit(180s)
+  (width, height) = each((320, 568), (375, 553), (844, 390), (944, 592))
+  tab = open_blank_tab()
+  tab.add_touch_screen()
+  tab.set_frame_rate(1)
+  tab.resize(width, height)
+  tab.visit("/")
+  screen = Screen { tab, width, height }
+  wordy = Story { ..Story.from_each(_ => :smoothed), ending: :polished }
+  for count in 1..8 {
+    load(tab, polished_toward(wordy, count))
+    screen.go_on("Let the years pass")
+    screen.choose(css("[aria-label=Who] > :nth-last-child(1 of button:enabled)"))
+    screen.go_on("Tell it this way")
+    if tab.is_visible("Stick to your story") { screen.go_on("Stick to your story") }
+  }
+
+  load(tab, samples.rainy_pearl())
+  picture = tab.bounding_box(css("canvas"))
+  tab.tap(css("canvas"))
+  expect tab.has_text(css("h3"), "As told to") and tab.bounding_box(css("canvas")) == picture
 }
 
 fn Screen.choose(self, version: Str) {
