@@ -12,19 +12,6 @@ one has only been tried in Chromium.
     stet test           # runs the tests, and needs Chromium
     stet release        # writes the site to site/dist
 
-## Questions for the owner
-
-1. **Should a listener remember every version that they've heard?** They keep only the latest. Tell
-   Robin one story in the tent and another at the wedding, and at the party Robin objects to the
-   tent's. They could accept either, or object to both.
-2. **Should giving way count against the two stretches?** It doesn't, so one telling can have three
-   or more. If it did, you sometimes couldn't agree with someone who's quoting you.
-3. **Should a save that was edited by hand be refused?** One with wasps at 14, or with five stretches
-   in an interrupted draft, is read, and can be played to the end. Refusing those would tie every
-   save to today's limits.
-4. **Should a save outlast a crash?** Stet's guide says that a browser that's killed can lose the
-   last minute of saves. Its `:unsent` area doesn't, but existing saves would have to be moved there.
-
 ## How to play
 
 The story has five details, each with three versions. Choose a version of each, watch the picnic and
@@ -49,8 +36,8 @@ These are about the code in site/src/rules:
 
 - **A remembered detail changes when it's told the same way twice running, and at no other time.**
   That goes for getting the truth back, too.
-- **Listeners keep exactly the version that they heard.** A telling changes nothing for someone who
-  wasn't there.
+- **Listeners keep exactly the version that they last heard.** A telling changes nothing for someone
+  who wasn't there.
 - **A listener objects to the details that differ from their version, and to no others.** You're
   interrupted just when someone who's there last heard something else, so never if you've always
   told it the same way.
@@ -90,8 +77,9 @@ These are about the whole page, and rest on Stet's experimental model of pages:
 
 A save is refused if its memories aren't just those that its tellings would leave, if its stage
 doesn't fit the number of tellings, or if its draft has a version that's out of reach. A draft that
-hasn't been interrupted is also held to two stretches. Past tellings aren't checked against what was
-on offer.
+hasn't been interrupted is also held to two stretches. A save that was edited by hand is checked no
+further. So past tellings aren't checked against what was on offer, and an interrupted draft may have
+any number of stretches.
 
 The page says when it can't read a save, and leaves it alone until you agree to begin a new life.
 
@@ -118,24 +106,27 @@ The page says when it can't read a save, and leaves it alone until you agree to 
 The settings, the requests, the animation and the finer drawing, including how faces look, were only
 checked by eye.
 
-## Where the brief was silent
+## Other rules and limits
 
-- Someone who hears the story twice keeps the later version, so they don't raise an old objection
-  again.
+- Listeners keep only the latest version that they heard, so they may object to one that you told
+  them earlier.
 - "Twice running" means on two occasions in a row, whoever is listening, and goes detail by detail.
 - On the ward only Wren is said to keep the story, whatever was told. The pearl names Sam too.
 - Edie's visit isn't a ninth telling, and doesn't change your memory.
-- Giving way isn't a stretch of your own, so it can take a draft past the limit of two.
+- Giving way isn't a stretch of your own, so it may take a telling past two.
+- A killed browser may lose the last minute of play.
 - Giving way and starting over count as going on, so they bring the top of the chapter into view.
 - Only the mouse's main button holds a ring. A finger that lands on the pearl slides over its rings,
   and one that lands beside it can scroll the page.
+- When the ring changes, the pearl's outline and all the words change at once, and the small picnic
+  above it takes under a second to fade across.
 - If a tab has missed another's moves, its next press only brings it up to date. A yes to starting
   over does nothing if another tab has changed the game since the question was asked.
 
 ## The code
 
 In site/src, rules/ has the game, script/ has its words, art/ paints the canvas and views/ has the
-markup. session.stet holds the saved game.
+markup. session.stet holds the saved game, and which ring is being looked at.
 
 The page uses Stet's look, dialog, tabs and data_table. It leaves out diff_view, since the versions
 differ by whole details, which the caption marks in place, and zoomable, since the whole pearl fits
