@@ -62,13 +62,13 @@ These are about the whole page, and rest on Stet's experimental model of pages:
   Both go through one function, `save_over`.
 - **Without a yes, the game that's handed to `save_over` has every telling of the one that it's meant
   to replace,** and it's never meant to replace a save that can't be read.
-- **Looking at the pearl never writes the save.**
+- **Nothing that you do on the canvas writes the save,** and nor does holding or previewing a ring.
 
 ### Where the proofs stop
 
 - They end at values: which story to show, who objects to what, and what each ring holds. Turning
   those into words and pixels is only tested, and so is which move each button makes. So are
-  finding the ring under the pointer, and telling a press from pointing.
+  finding the ring under the pointer, telling a press from pointing, and that an age only holds its ring.
 - They take the table of who's at each occasion as given. A test has its own copy.
 - That `save_over` writes only if the save is still the one that the player saw is only tested. A
   browser has no lock on it, so of two tabs' moves within a few milliseconds, one may be lost.
