@@ -19,7 +19,8 @@ pub fn Gaze.follow(edit self, gesture: Gesture) {
   // A press on a ring holds it, and nothing else loses the one that was held.
   claim if gesture is :press(some(ring)) { @held == ring } else { @held == old @held }
 
-  // No earlier preview hides the ring that you've just chosen, or lingers once you're off the pearl.
+  // No earlier preview hides the ring that you've just chosen, or lingers once you're off the
+  // pearl.
   claim match gesture {
     :point(some(ring)) | :press(some(ring)) => @ring() == ring
     else => @ring() == @held
