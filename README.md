@@ -28,6 +28,30 @@ of its words. Between Edie's replies, the title may be out of view. The picture 
 while you choose. That holds from 320 by 568 upright, from 667 by 375 sideways, and at 375 by 553. In
 a narrow or a short window the caption follows the chapter, or the prologue's first paragraph.
 
+### Standing
+
+Each listener is cold, wary, open, fond or close, and begins open. When a telling is finished, each
+one who's there moves by the sum of these, stopping at cold or close:
+
+- The asker gains a step for a warm reaction, and loses one for a pained one.
+- Whoever has heard it before counts the details that differ from their version, apart from one that
+  you owned up to. None gains a step, one does nothing, two lose a step, and more lose two. Whoever
+  counted two or more doesn't smile.
+
+If anyone in the room is wary or cold, you have one stretch instead of two. While you choose, each
+version names everyone who keeps it. You see each listener's standing and next hearing, what finishing
+an interrupted telling would do, and afterward what it did and why.
+
+### Owning up
+
+You can own up to an objection if the draft has what you remember, the listener heard something
+smoother, and you've never owned up to them. That settles it for that listener alone. It counts as
+going on, and for the rest of that telling you can give way to nobody on that detail.
+
+On the pearl, a crack marks each detail that was told over an unsettled objection. Each telling's ring
+gives its cracks, its listeners' standings and any owning up. "You" gives everyone's last standing and
+a closing line. In the table, "This layer" is gold just where it differs from your memory.
+
 ## The rules
 
 ### Proved
@@ -80,6 +104,10 @@ doesn't fit the number of tellings, or if its draft has a version that's out of 
 hasn't been interrupted is also held to two stretches. A save that was edited by hand is checked no
 further. So past tellings aren't checked against what was on offer, and an interrupted draft may have
 any number of stretches.
+
+A save from before there were standings opens with those that its tellings give, and nothing owned up
+to. If its uninterrupted draft now has a stretch too many, that draft starts again from memory. A save
+with an owning up that the rules forbid is refused.
 
 The page says when it can't read a save, and leaves it alone until you agree to begin a new life.
 
