@@ -1,9 +1,10 @@
 // The teller and the listeners, whose faces follow the story as it's changed.
 import ../rules/game { Game }
 import ../rules/listeners
+import ../rules/mood { Mood }
 import ../rules/occasion { Listener, Occasion, age_at_visit }
 import ../rules/story { original }
-import ../script/reactions { Mood }
+import ../script/reactions
 import ./brush { Brush }
 import ./cast
 import ./head { Face }

@@ -1,20 +1,22 @@
 // The eight occasions that invite the story, and who is there to hear it.
+import ./story { Detail }
 
 pub const age_at_picnic = 12
 pub const age_at_visit = 83
 
 pub type Listener = robin | sam | okafor | wren
 
-// The asker is whoever asks for the story. A guest hears it too, and may also object.
-pub table Occasion | age: Int | asker: Listener | guest: Listener? {
-  tent             | 14       | :robin          | none
-  date             | 21       | :sam            | none
-  interview        | 26       | :okafor         | none
-  wedding          | 30       | :robin          | :sam
-  bedtime          | 38       | :wren           | none
-  drive            | 47       | :wren           | none
-  farewell         | 63       | :okafor         | :robin
-  hospital         | 76       | :sam            | :wren
+// The asker is whoever asks for the story, and minds one of its details. A guest hears it too, and
+// may also object.
+pub table Occasion | age: Int | asker: Listener | guest: Listener? | minds: Detail {
+  tent             | 14       | :robin          | none | :ending
+  date             | 21       | :sam            | none | :why
+  interview        | 26       | :okafor         | none | :answer
+  wedding          | 30       | :robin          | :sam | :deed
+  bedtime          | 38       | :wren           | none | :who
+  drive            | 47       | :wren           | none | :answer
+  farewell         | 63       | :okafor         | :robin | :why
+  hospital         | 76       | :sam            | :wren | :ending
 }
 
 pub fn Occasion.is_heard_by(self, listener: Listener) -> Bool {

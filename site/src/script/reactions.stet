@@ -1,25 +1,13 @@
 // How each asker takes the story.
+import ../rules/mood { Mood, mood_of }
 import ../rules/occasion { Occasion }
-import ../rules/story { Polish, Story }
-import ./scenes { scene }
-
-pub type Mood = pained | unsure | warm
+import ../rules/story { Story }
 
 pub data Reaction { mood: Mood, text: Text }
 
 pub fn reaction(occasion: Occasion, told: Story) -> Reaction {
-  polish = told.at(scene(occasion).minds)
-  Reaction { mood: mood(occasion, polish), text: outcomes(occasion)[Int(polish)] }
-}
-
-table mood(occasion: Occasion, polish: Polish) -> Mood {
-  :drive                     | :raw      => :warm
-  :drive                     | :polished => :pained
-  _                          | :raw      => :pained
-  :wedding                   | :polished => :unsure
-  :tent or :date or :wedding | :smoothed => :warm
-  _                          | :smoothed => :unsure
-  _                          | :polished => :warm
+  polish = told.at(occasion.minds)
+  Reaction { mood: mood_of(occasion, told), text: outcomes(occasion)[Int(polish)] }
 }
 
 // What comes of the raw, the smoothed and the polished version, in that order.

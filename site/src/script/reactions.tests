@@ -1,9 +1,9 @@
 import ../rules/samples { all_stories }
-import ../rules/story { original }
+import ../rules/story { Polish, original }
 
 test "in every story, only the detail that the asker minds makes a difference" {
   occasion = each(Occasion.all)
-  minded = scene(occasion).minds
+  minded = occasion.minds
   for told in all_stories() {
     expect reaction(occasion, told) == reaction(occasion, original.changed(minded, told.at(minded)))
   }

@@ -126,7 +126,7 @@ test "each occasion says who will keep the story, however it went down" {
   tab = open()
   for i, names in keepers {
     for polish in Polish.all {
-      told = original.changed(scenes.scene(Occasion.all[i]).minds, polish)
+      told = original.changed(Occasion.all[i].minds, polish)
       load(tab, polished_toward(told, i + 1))
       expect tab.texts(css(".aside")) == ["{names} will keep it exactly as you told it."]
     }

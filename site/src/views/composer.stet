@@ -35,7 +35,7 @@ pub view Composer(occasion: Occasion, draft: Story) {
     for detail in Detail.all {
       <div
         class="detail"
-        class.minded={detail == @scene.minds}
+        class.minded={detail == occasion.minds}
         role="group"
         aria-label={wording.question(detail)}
       >
@@ -43,7 +43,7 @@ pub view Composer(occasion: Occasion, draft: Story) {
         for polish in Polish.all {
           <Version draft={draft} detail={detail} polish={polish}/>
         }
-        if detail == @scene.minds { <p class="hint">{@scene.hint}</p> }
+        if detail == occasion.minds { <p class="hint">{@scene.hint}</p> }
       </div>
     }
   </div>
