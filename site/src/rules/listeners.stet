@@ -1,6 +1,6 @@
 // What each listener has heard, and what they object to. None of this looks at the teller's memory
 // or at the original afternoon, since a listener knows neither.
-import ./life { Life }
+import ./life { Layer, Life }
 import ./occasion { Listener, Occasion }
 import ./story { Detail, Story }
 
@@ -8,9 +8,18 @@ pub data Hearing { occasion: Occasion, story: Story }
 
 // The latest telling that this listener was there for.
 pub fn last_hearing(life: Life, listener: Listener) -> Hearing? {
-  past = Occasion.all[..life.layers.size]
+  last_hearing_in(life.layers, listener)
+}
+
+// The version that this listener brought to an occasion that has passed, or is under way.
+pub fn hearing_before(life: Life, occasion: Occasion, listener: Listener) -> Hearing? {
+  last_hearing_in(life.layers[..Int(occasion)], listener)
+}
+
+fn last_hearing_in(layers: [Layer], listener: Listener) -> Hearing? {
+  past = Occasion.all[..layers.size]
   index = try past.find_last_where(occasion => occasion.is_heard_by(listener))
-  Hearing { occasion: past[index], story: life.layers[index].told }
+  Hearing { occasion: past[index], story: layers[index].told }
 }
 
 // The details of a draft that this listener would object to.

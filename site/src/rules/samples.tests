@@ -10,6 +10,20 @@ pub const dropped = Story { ..original, deed: :smoothed }
 pub const quiet = Story { ..original, answer: :smoothed }
 pub const rain = Story { ..original, ending: :smoothed }
 pub const dare_and_rain = Story { ..dare, ending: :smoothed }
+pub const dropped_and_rain = Story { ..dropped, ending: :smoothed }
+pub const both_and_dropped = Story { ..both, deed: :smoothed }
+
+// Each asker is told what they want to hear, which leaves Robin and Sam fond.
+pub const eager_start: List<Story> = [rain, dare, quiet]
+pub const eager_life: List<Story> = eager_start + [dropped, both, original, dare, rain]
+
+// Robin and Sam hear the truth, and then three changes at once, of which two are remembered.
+pub const brazen_life: List<Story> = [
+  original,
+  original,
+  both_and_dropped,
+  Story { ..both_and_dropped, ending: :smoothed },
+] + List.filled(4, both_and_dropped)
 
 pub fn life_of(tellings: [Story]) -> Life {
   var life = Life()
