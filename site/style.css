@@ -150,6 +150,7 @@ blockquote p { margin: 0; font: italic 1.2rem / 1.3 var(--serif) }
 
 /* Choosing a version of each detail */
 
+.chapter > .doubt { font: 0.85rem var(--font-sans); color: var(--rose) }
 .details { margin-inline: -0.5rem }
 
 .detail {

@@ -1,9 +1,11 @@
 // How natural each version of a detail feels. It depends on what's remembered, and not on what's
 // true, so yesterday's lie is where today's begins.
 import ./life { Life }
+import ./standing
 import ./story { Detail, Polish, Story }
 
 pub const stretches_per_telling = 2
+const stretches_when_doubted = 1
 pub const worst_sting = sting(Life().memory())
 
 pub type Feel = remembered | rehearsed | stretch | too_far | forgotten
@@ -22,11 +24,22 @@ pub fn feel_of(life: Life, detail: Detail, polish: Polish) -> Feel {
   if steps == 1 { :stretch } else { :too_far }
 }
 
-pub fn stretches_left(life: Life, draft: Story) -> Int {
-  claim result == 2 - stretches_in(life, draft)
+pub fn stretches_allowed(life: Life) -> Int {
+  claim result == if standing.doubters(life).is_empty() { 2 } else { 1 }
 
-  used = Detail.all.count(detail => feel_of(life, detail, draft.at(detail)) == :stretch)
-  stretches_per_telling - used
+  if standing.doubters(life).is_empty() { stretches_per_telling } else { stretches_when_doubted }
+}
+
+fn stretches_used(life: Life, draft: Story) -> Int {
+  claim result == stretches_in(life, draft)
+
+  Detail.all.count(detail => feel_of(life, detail, draft.at(detail)) == :stretch)
+}
+
+pub fn stretches_left(life: Life, draft: Story) -> Int {
+  claim result == stretches_allowed(life) - stretches_in(life, draft)
+
+  stretches_allowed(life) - stretches_used(life, draft)
 }
 
 // Whether the teller can put this version in the draft, with nobody prompting them.
@@ -40,9 +53,9 @@ pub fn can_choose(life: Life, draft: Story, detail: Detail, polish: Polish) -> B
     0 <= Int(polish) - Int(life.memory().at(detail)) <= 1
   }
 
-  // That step is on offer just when it leaves the draft with at most two stretches.
+  // That step is on offer just when it leaves the draft with no more stretches than are allowed.
   claim if is_stretch(life, detail, polish) {
-    result == (stretches_in(life, draft.changed(detail, polish)) <= 2)
+    result == (stretches_in(life, draft.changed(detail, polish)) <= stretches_allowed(life))
   }
 
   match feel_of(life, detail, polish) {
@@ -52,14 +65,17 @@ pub fn can_choose(life: Life, draft: Story, detail: Detail, polish: Polish) -> B
   }
 }
 
-// Whether the teller could have come to this draft by their own choices.
-pub fn can_compose(life: Life, draft: Story) -> Bool {
+// Whether the teller could have come to this draft by their own choices, with this many stretches.
+pub fn can_compose(life: Life, draft: Story, stretches: Int) -> Bool {
   claim result
-    == (stretches_in(life, draft) <= 2 and every detail in Detail.all {
+    == (stretches_in(life, draft) <= stretches and every detail in Detail.all {
       is_familiar(life, detail, draft.at(detail)) or is_stretch(life, detail, draft.at(detail))
     })
 
-  Detail.all.all(detail => can_choose(life, draft, detail, draft.at(detail)))
+  stretches_used(life, draft) <= stretches
+    and Detail.all.all(
+      detail => feel_of(life, detail, draft.at(detail)) is not :too_far | :forgotten
+    )
 }
 
 // How much a memory hurts, which is a point for each step of polish that it lacks.

@@ -23,4 +23,11 @@ test "a telling has room for two stretches, and repeats don't count" {
   expect stretches_left(life_of([dare_and_rain]), dare_and_rain) == 2
 }
 
+test "a listener who's wary or cold costs a stretch, but only while they're in the room" {
+  expect List.filled_by(8, count => stretches_allowed(life_of(List.filled(count, original))))
+    == [2, 2, 2, 1, 2, 1, 1, 2]
+  expect stretches_allowed(life_of([samples.rain, original, original])) == 1
+  expect stretches_allowed(life_of(samples.brazen_life[..7])) == 1
+}
+
 expect (worst_sting, sting(dare), sting(wasps)) == (10, 9, 8)

@@ -20,26 +20,33 @@ pub type Stage =
 pub type Move = go_on | choose(Detail, Polish) | give_way(Listener, Detail)
 
 pub type Game { pub readonly life: Life, pub readonly stage: Stage }
-  claim match @stage {
-    :picnic => @life.layers.is_empty()
-    :composing(_) | :challenged(_) => @life.layers.size < Occasion.all.size
-    :told => not @life.layers.is_empty()
-    :arrival | :comparing(_) | :sliced => @life.layers.size == Occasion.all.size
-  }
+  claim fits_the_years(@life, @stage)
   // However many choices are made, and in whatever order, the draft never goes too far.
-  claim if @stage is :composing(draft) { feel.can_compose(@life, draft) }
-  // A version that's out of reach only gets into a draft from someone in the room who heard it.
-  claim if @stage is :challenged(draft) {
-    every detail in Detail.all {
-      if feel.feel_of(@life, detail, draft.at(detail)) is :forgotten | :too_far {
-        any listener in Listener.all {
-          version_in_room(@life, listener)?.at(detail) == draft.at(detail)
-        }
-      }
-    }
+  claim if @stage is :composing(draft) {
+    feel.can_compose(@life, draft, feel.stretches_allowed(@life))
   }
+  claim if @stage is :challenged(draft) { is_in_reach_or_heard(@life, draft) }
 
-pub Game is Json
+pub Game is Json {
+  is_saved = true
+  version = 2
+
+  // A draft that now has a stretch too many starts again from the memory.
+  fn upgrade(take saved: GameV1) -> Game {
+    GameV1 { life, stage } = take saved
+    goes_too_far =
+      stage is :composing(draft) and not feel.can_compose(life, draft, feel.stretches_allowed(life))
+    Game { stage: if goes_too_far { :composing(life.memory()) } else { stage }, life }
+  }
+}
+
+// A game as it was saved before there were standings, when every telling had two stretches.
+type GameV1 { life: Life, stage: Stage }
+  claim fits_the_years(@life, @stage)
+  claim if @stage is :composing(draft) { feel.can_compose(@life, draft, 2) }
+  claim if @stage is :challenged(draft) { is_in_reach_or_heard(@life, draft) }
+
+pub GameV1 is Json
 
 pub fn Game.new() -> Game { Game { life: Life(), stage: :picnic } }
 
@@ -184,6 +191,26 @@ fn Game.give_way(edit self, listener: Listener, detail: Detail) {
   if @occasion()?.is_heard_by(listener) != true { return }
   heard = listeners.last_hearing(@life, listener) else return
   @stage = :challenged(draft.changed(detail, heard.story.at(detail)))
+}
+
+spec fn fits_the_years(life: Life, stage: Stage) -> Bool {
+  match stage {
+    :picnic => life.layers.is_empty()
+    :composing(_) | :challenged(_) => life.layers.size < Occasion.all.size
+    :told => not life.layers.is_empty()
+    :arrival | :comparing(_) | :sliced => life.layers.size == Occasion.all.size
+  }
+}
+
+// A version that's out of reach only gets into a draft from someone in the room who heard it.
+spec fn is_in_reach_or_heard(life: Life, draft: Story) -> Bool {
+  every detail in Detail.all {
+    if feel.feel_of(life, detail, draft.at(detail)) is :forgotten | :too_far {
+      any listener in Listener.all {
+        version_in_room(life, listener)?.at(detail) == draft.at(detail)
+      }
+    }
+  }
 }
 
 // The story as a listener last heard it, if they're at the occasion that's under way.

@@ -49,12 +49,35 @@ test "any game can be saved, read back and finished" (moves: List<Move>) {
   expect game.stage == :sliced
 }
 
-// This is saved just as a Game is, but has no rules to keep.
-data Forgery { life: Life, stage: Stage }
+// This is saved just as a Game is, but has no rules to keep. The first saves had no version.
+data Forgery { version: Int?, life: Life, stage: Stage }
 Forgery is Json
 
+fn read_back(save: Forgery) -> Game? {
+  json.try_decode<Game>(json.encode(save).replace(`"version"`, `"stet_version"`))
+}
+
 fn is_read_back(tellings: [Story], stage: Stage) -> Bool {
-  json.try_decode<Game>(json.encode(Forgery { life: life_of(tellings), stage })) is not none
+  game = read_back(Forgery { version: 2, life: life_of(tellings), stage })
+  expect read_back(Forgery { version: none, life: life_of(tellings), stage }) == game
+  game is not none
+}
+
+test "only an old save may have a stretch too many, and only that draft starts again" {
+  (doubted, trusted) = (life_of([original; 3]), life_of(samples.eager_start))
+  old_save = Forgery { version: none, life: doubted, stage: :composing(dare_and_rain) }
+  expect read_back(old_save) == Game { life: doubted, stage: :composing(original) }
+  expect read_back(Forgery { ..old_save, version: 2 }) is none
+  expect read_back(Forgery { ..old_save, life: trusted })?.stage == old_save.stage
+  for stage in [Stage.composing(dare), :challenged(dare_and_rain), :told] {
+    expect read_back(Forgery { ..old_save, stage }) == Game { life: doubted, stage }
+  }
+}
+
+test "with someone wary in the room, a second stretch can't be chosen" {
+  moves = [Move.choose(:why, :smoothed), :choose(:ending, :smoothed)]
+  expect after([original; 3], moves).stage == :composing(dare)
+  expect after([original; 4], moves).stage == :composing(dare_and_rain)
 }
 
 test "a saved draft is refused if it couldn't have been chosen" {
@@ -84,15 +107,12 @@ test "a saved game is refused if its stage doesn't fit the number of tellings" {
 }
 
 test "giving way isn't a choice, so it can make a third stretch, and that game is saved" {
-  game = after(
-    [dare, original, original],
-    [
-      :choose(:who, :smoothed),
-      :choose(:ending, :smoothed),
-      :go_on,
-      :give_way(:robin, :why),
-    ],
-  )
+  game = after(samples.eager_start, [
+    :choose(:who, :smoothed),
+    :choose(:ending, :smoothed),
+    :go_on,
+    :give_way(:sam, :why),
+  ])
   expect game.stage == :challenged(dare_and_rain.changed(:who, :smoothed))
   expect json.try_decode<Game>(json.encode(game)) == game
 }

@@ -69,3 +69,15 @@ pub fn shift_of(life: Life, occasion: Occasion, told: Story, listener: Listener)
   impression = impression_of(life, occasion, told, listener)
   Shift { from, to: from.moved_by(impression), impression }
 }
+
+// Those at the next occasion who are wary or cold.
+pub fn doubters(life: Life) -> List<Listener> {
+  claim every listener: Listener {
+    result.has(listener)
+      == (life.next_occasion()?.is_heard_by(listener) == true
+        and standing_of(life, listener) is :wary | :cold)
+  }
+
+  occasion = life.next_occasion() else return []
+  occasion.audience().filter(listener => standing_of(life, listener) is :wary | :cold)
+}

@@ -5,6 +5,7 @@ import ../rules/occasion { Listener, Occasion }
 import ../rules/story { Detail, Polish, Story }
 import ../script/objections
 import ../script/scenes
+import ../script/standings
 import ../script/wording
 import ../session
 import ./chapter { GoOn, Heading, Speech }
@@ -31,6 +32,7 @@ pub view Composer(occasion: Occasion, draft: Story) {
   <p>{@scene.setting}</p>
   <Speech speaker={scenes.name(occasion.asker)} words={@scene.request}/>
   <p class="aside">{occasion.audience().map(familiarity).join(" ")}</p>
+  if standings.cause_of_one_stretch(session.life) is some(cause) { <p class="doubt">{cause}</p> }
   <div class="details">
     for detail in Detail.all {
       <div

@@ -50,3 +50,33 @@ test "each version says how it feels, and a forgotten one has no name" {
   tab.click("Both of us")
   expect tab.is_visible("You have the nerve for 2 stretches.")
 }
+
+test "the page names whoever leaves you with one stretch" {
+  set_time_limit(120s)
+  tab = open()
+  for count, cause in [
+    "",
+    "",
+    "",
+    "Robin and Sam are",
+    "",
+    "Wren is",
+    "Mrs. Okafor and Robin are",
+    "",
+  ] {
+    load(tab, game_after(List.filled(count, original)))
+    if cause.is_empty() {
+      expect tab.count(css(".doubt")) == 0 and tab.is_visible("You have the nerve for 2 stretches.")
+    } else {
+      expect tab.texts(css(".doubt")) == ["{cause} wary, so you have one stretch instead of two."]
+      expect tab.is_visible("You have the nerve for 1 stretch.")
+    }
+  }
+
+  load(tab, game_after([samples.rain, original, original]))
+  expect tab.is_visible("Sam is wary, so you have one stretch instead of two.")
+  load(tab, game_after(samples.brazen_life[..6]))
+  expect tab.is_visible(
+    "Robin is cold and Mrs. Okafor is wary, so you have one stretch instead of two."
+  )
+}

@@ -114,7 +114,7 @@ test "the page opens on a drawing of the original, and each choice draws its own
   hold_still(tab)
   expect versions_drawn(tab, :whole) == "Envy, Me, Flung, Blamed Colin, Howling"
 
-  load(tab, game_after([original, dare_and_rain, dare_and_rain]))
+  load(tab, game_after([original, dare_and_rain, dare_and_rain.changed(:deed, :smoothed)]))
   expect versions_drawn(tab, :bubble) == "A dare, Me, Flung, Blamed Colin, Rain"
   tab.click("Wasps")
   tab.click("Dropped")
@@ -123,7 +123,7 @@ test "the page opens on a drawing of the original, and each choice draws its own
   tab.click("Give way to Robin: The ending")
   expect versions_drawn(tab, :bubble) == "Wasps, Me, Dropped, Blamed Colin, Howling"
   tab.click("Stick to your story")
-  expect versions_drawn(tab, :bubble) == "A dare, Me, Flung, Blamed Colin, Rain"
+  expect versions_drawn(tab, :bubble) == "A dare, Me, Dropped, Blamed Colin, Rain"
 }
 
 test "you're in tears only while the story ends in howling" {

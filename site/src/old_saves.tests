@@ -1,0 +1,30 @@
+// Saves from before there were standings. They're written out here as that page wrote them.
+import json
+import test_tabs { BrowserTab, css }
+import ./playing { open }
+import ./rules/samples { dropped_and_rain }
+import ./rules/story { Story, original }
+
+with test_tabs
+
+// None of these tellings may change the memory.
+fn open_old_save(tellings: [Story], stage: Str) -> BrowserTab {
+  layers = tellings.map(
+    told => `{"told":` + json.encode(told) + `,"remembered":` + json.encode(original) + "}"
+  )
+  tab = open()
+  tab.store(:local, "pearl", `{"life":{"layers":[` + layers.join(",") + `]},"stage":` + stage + "}")
+  tab.reload()
+  tab
+}
+
+test "an old draft with a stretch too many starts again from memory, and can be played on" {
+  tab = open_old_save([original; 3], `{"composing":` + json.encode(dropped_and_rain) + "}")
+  expect tab.texts(css("h2")) == ["The wedding"]
+  expect tab.is_visible("Robin and Sam are wary, so you have one stretch instead of two.")
+  chosen = css(".version[aria-pressed=true] > :first-child")
+  expect tab.texts(chosen) == ["Envy", "Me", "Flung", "Blamed Colin", "Howling"]
+  tab.click("Rain")
+  tab.reload()
+  expect tab.texts(chosen) == ["Envy", "Me", "Flung", "Blamed Colin", "Rain"]
+}
