@@ -2,7 +2,7 @@
 // `play`.
 import json { Json }
 import ./feel
-import ./life { Life }
+import ./life { Admission, Life }
 import ./listeners
 import ./occasion { Listener, Occasion, age_at_picnic, age_at_visit }
 import ./pearl { Ring }
@@ -17,7 +17,11 @@ pub type Stage =
   | comparing(Detail)
   | sliced
 
-pub type Move = go_on | choose(Detail, Polish) | give_way(Listener, Detail)
+pub type Move =
+  | go_on
+  | choose(Detail, Polish)
+  | give_way(Listener, Detail)
+  | own_up(Listener, Detail)
 
 pub type Game { pub readonly life: Life, pub readonly stage: Stage }
   claim fits_the_years(@life, @stage)
@@ -26,6 +30,12 @@ pub type Game { pub readonly life: Life, pub readonly stage: Stage }
     feel.can_compose(@life, draft, feel.stretches_allowed(@life))
   }
   claim if @stage is :challenged(draft) { is_in_reach_or_heard(@life, draft) }
+  // What's owned up to during an interruption stays in the draft until it has been told.
+  claim every detail in Detail.all {
+    if @life.is_owning_up(detail) {
+      @stage is :challenged(draft) and draft.at(detail) == @life.memory().at(detail)
+    }
+  }
 
 pub Game is Json {
   is_saved = true
@@ -45,6 +55,7 @@ type GameV1 { life: Life, stage: Stage }
   claim fits_the_years(@life, @stage)
   claim if @stage is :composing(draft) { feel.can_compose(@life, draft, 2) }
   claim if @stage is :challenged(draft) { is_in_reach_or_heard(@life, draft) }
+  claim @life.admissions.is_empty()
 
 pub GameV1 is Json
 
@@ -119,9 +130,12 @@ pub fn Game.play(edit self, move: Move) {
     }
   }
 
-  // Giving way takes one detail, exactly as it was heard, from someone in the room.
+  // Giving way takes one detail, exactly as it was heard, from someone in the room, unless it has
+  // been owned up to.
   claim if move is :give_way(listener, detail) {
-    if old @stage is :challenged(draft) and version_in_room(old @life, listener) is some(heard) {
+    if old @stage is :challenged(draft)
+        and version_in_room(old @life, listener) is some(heard)
+        and not (old @life).is_owning_up(detail) {
       @stage == :challenged(draft.changed(detail, heard.at(detail)))
     } else {
       @stage == old @stage
@@ -160,6 +174,7 @@ pub fn Game.play(edit self, move: Move) {
     :go_on => @go_on()
     :choose(detail, polish) => @choose(detail, polish)
     :give_way(listener, detail) => @give_way(listener, detail)
+    :own_up(listener, detail) => @own_up(listener, detail)
   }
 }
 
@@ -188,9 +203,16 @@ fn Game.choose(edit self, detail: Detail, polish: Polish) {
 // Takes a listener's word for a detail. It's the only way back to a version that's been forgotten.
 fn Game.give_way(edit self, listener: Listener, detail: Detail) {
   :challenged(draft) = @stage else return
-  if @occasion()?.is_heard_by(listener) != true { return }
+  if @occasion()?.is_heard_by(listener) != true or @life.is_owning_up(detail) { return }
   heard = listeners.last_hearing(@life, listener) else return
   @stage = :challenged(draft.changed(detail, heard.story.at(detail)))
+}
+
+fn Game.own_up(edit self, listener: Listener, detail: Detail) {
+  (:challenged(draft), some(occasion)) = (@stage, @occasion()) else return
+  if listeners.can_own_up(@life, draft, listener, detail) {
+    @life.own_up(Admission { occasion, listener, detail })
+  }
 }
 
 spec fn fits_the_years(life: Life, stage: Stage) -> Bool {

@@ -123,3 +123,70 @@ test "each of the 243 stories can become the one that's remembered, within a lif
     expect samples.polished_toward(goal, 8).life.memory() == goal
   }
 }
+
+test "owning up does nothing before an interruption, to someone absent, or a second time" {
+  start = samples.eager_start
+  expect after(start, [:own_up(:robin, :ending)]) == after(start, [])
+  expect after(start, [:go_on, :own_up(:okafor, :answer)]) == after(start, [:go_on])
+  game = after(
+    [dare_and_rain, original, original],
+    [:go_on, :own_up(:robin, :why), :own_up(:robin, :ending)],
+  )
+  expect game.life.admissions == [Admission { occasion: :wedding, listener: :robin, detail: :why }]
+}
+
+test "after owning up, you can give way to nobody on that detail, until the next telling" {
+  var game = after(
+    [samples.rain, original, samples.rain],
+    [:go_on, :own_up(:robin, :ending), :give_way(:robin, :ending)],
+  )
+  expect game.stage == :challenged(original)
+  while game.occasion() != :farewell or game.stage is not :challenged(_) { game.play(:go_on) }
+  game.play(:give_way(:okafor, :ending))
+  expect game.stage == :challenged(samples.rain)
+}
+
+// Each admission is an occasion, a listener and a detail.
+fn is_read_back_with(game: Game, admissions: [Str]) -> Bool {
+  written = admissions.map(admission => {
+    words = admission.split(' ').list()
+    json.fill(`{"occasion":?,"listener":?,"detail":?}`, words[0], words[1], words[2])
+  })
+
+  forged = json.encode(game).replace(`"admissions":[]`, `"admissions":[` + written.join(",") + "]")
+  json.try_decode<Game>(forged) is not none
+}
+
+test "a saved life is refused if it has an owning up that the rules forbid" {
+  game = after(samples.eager_life, [])
+  var accepted = List<Text>()
+  for occasion in Occasion.all {
+    for listener in Listener.all {
+      for detail in Detail.all {
+        admission = "{occasion.name} {listener.name} {detail.name}"
+        if is_read_back_with(game, [admission]) { accepted.push(admission) }
+      }
+    }
+  }
+
+  expect accepted == [
+    "wedding robin ending",
+    "wedding sam why",
+    "drive wren who",
+    "farewell robin deed",
+    "farewell okafor answer",
+    "hospital sam deed",
+  ]
+  expect is_read_back_with(game, ["wedding robin ending", "hospital sam deed"])
+  expect not is_read_back_with(game, ["wedding robin ending", "farewell robin deed"])
+  expect not is_read_back_with(game, ["wedding robin ending", "wedding robin ending"])
+}
+
+test "a saved owning up that isn't yet told needs an interrupted draft that keeps to it" {
+  (start, admission) = (samples.eager_start, "wedding robin ending")
+  expect is_read_back_with(after(start, [:go_on]), [admission])
+  expect not is_read_back_with(after(start, []), [admission])
+  expect not is_read_back_with(after(start[..2], []), [admission])
+  expect not is_read_back_with(after(start[..2], [:go_on]), [admission])
+  expect not is_read_back_with(after(start, [:go_on, :give_way(:robin, :ending)]), [admission])
+}

@@ -1,6 +1,6 @@
 // What each listener has heard, and what they object to. None of this looks at the teller's memory
 // or at the original afternoon, since a listener knows neither.
-import ./life { Layer, Life }
+import ./life { Admission, Layer, Life }
 import ./occasion { Listener, Occasion }
 import ./story { Detail, Story }
 
@@ -16,7 +16,7 @@ pub fn hearing_before(life: Life, occasion: Occasion, listener: Listener) -> Hea
   last_hearing_in(life.layers[..Int(occasion)], listener)
 }
 
-fn last_hearing_in(layers: [Layer], listener: Listener) -> Hearing? {
+pub fn last_hearing_in(layers: [Layer], listener: Listener) -> Hearing? {
   past = Occasion.all[..layers.size]
   index = try past.find_last_where(occasion => occasion.is_heard_by(listener))
   Hearing { occasion: past[index], story: layers[index].told }
@@ -38,6 +38,31 @@ pub fn disputed(life: Life, listener: Listener, draft: Story) -> List<Detail> {
 pub fn is_disputed(life: Life, draft: Story) -> Bool {
   occasion = life.next_occasion() else return false
   occasion.audience().any(listener => not disputed(life, listener, draft).is_empty())
+}
+
+// This listener's objections to what's told on an occasion, apart from one that was owned up to.
+pub fn unsettled(life: Life, occasion: Occasion, told: Story, listener: Listener) -> List<Detail> {
+  hearing = hearing_before(life, occasion, listener) else return []
+  Detail.all.filter(detail => {
+    hearing.story.at(detail) != told.at(detail)
+      and not life.admissions.has(Admission { occasion, listener, detail })
+  })
+}
+
+// The details that are told over somebody's unsettled objection.
+pub fn overruled(life: Life, occasion: Occasion, told: Story) -> List<Detail> {
+  Detail.all.filter(detail => {
+    occasion.audience().any(listener => unsettled(life, occasion, told, listener).has(detail))
+  })
+}
+
+// Whether the teller could own up to this listener on the occasion that's under way.
+pub fn can_own_up(life: Life, draft: Story, listener: Listener, detail: Detail) -> Bool {
+  hearing = last_hearing(life, listener) else return false
+  life.next_occasion()?.is_heard_by(listener) == true
+    and draft.at(detail) == life.memory().at(detail)
+    and Int(hearing.story.at(detail)) > Int(draft.at(detail))
+    and not life.has_owned_up_to(listener)
 }
 
 pub proof fn nobody_starts_with_a_version(listener: Listener) {

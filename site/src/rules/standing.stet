@@ -8,7 +8,7 @@ import ./story { Story }
 pub type Standing = cold | wary | open | fond | close
 
 // What one listener makes of a telling. Only the asker has a mood, and only someone who's there and
-// has heard it before counts differences.
+// has heard it before counts differences, which leaves out one that was owned up to.
 pub data Impression { mood: Mood?, differences: Int? }
 
 // What a telling does to one listener, and why.
@@ -42,7 +42,7 @@ pub fn impression_of(
   hearing = listeners.hearing_before(life, occasion, listener)
   Impression {
     mood: if listener == occasion.asker { mood_of(occasion, told) } else { none },
-    differences: hearing.map(heard => heard.story.differences(told).size),
+    differences: hearing.map(_ => listeners.unsettled(life, occasion, told, listener).size),
   }
 }
 
