@@ -212,8 +212,8 @@ blockquote p { margin: 0; font: italic 1.2rem / 1.3 var(--serif) }
 /* Being contradicted */
 
 .objections { display: grid; gap: 0.25rem; margin: 0; padding: 0 0 0 1rem; list-style: none }
-.objections li { display: flex; align-items: center; justify-content: space-between; gap: 1rem }
-.objections q { font: 1.1rem var(--serif); color: var(--rose) }
+.objections li { display: flex; align-items: center; gap: 0.5rem }
+.objections q { flex: 1; font: 1.1rem var(--serif); color: var(--rose) }
 
 /* What a telling changed */
 

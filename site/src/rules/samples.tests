@@ -70,7 +70,8 @@ pub fn all_stories() -> List<Story> {
   stories
 }
 
-// A game for each kind of screen, all from one life.
+// A game for each kind of screen, all from one life, and then an interruption with something to own
+// up to.
 pub fn every_screen() -> List<Game> {
   stages = [
     Stage.picnic,
@@ -93,7 +94,15 @@ pub fn every_screen() -> List<Game> {
     games.push(game)
   }
 
-  games
+  games + [eager_wedding()]
+}
+
+// Robin and Sam each have two objections to Dropped, of which one can be owned up to.
+pub fn eager_wedding() -> Game {
+  var game = game_after(eager_start)
+  game.play(:choose(:deed, :smoothed))
+  game.play(:go_on)
+  game
 }
 
 // Rain is told in the tent and on the first date, and is the memory from then on.

@@ -1,7 +1,9 @@
 // What listeners say when the story isn't the one that they heard.
+import ../rules/life { Admission }
 import ../rules/listeners { Hearing }
 import ../rules/occasion { Listener, Occasion }
 import ../rules/story { Detail, Polish }
+import ./scenes
 
 pub fn interruption(listener: Listener, hearing: Hearing) -> Text {
   place = recalled(hearing.occasion)
@@ -40,4 +42,24 @@ pub table correction(detail: Detail, heard: Polish) -> Str {
   :ending | :raw      => "You said you howled."
   :ending | :smoothed => "You said it rained."
   :ending | :polished => "You said everybody laughed."
+}
+
+// What a listener says when you own up. It has to suit any detail, and any occasion that they're at.
+pub table answer_to_owning_up(listener: Listener) -> Str {
+  :robin  => "You rotten liar. I’ve been telling it your way for years. Go on, then."
+  :sam    => "Oh, love. You didn’t have to tidy it up for me."
+  :okafor => "Thank you. I shall amend my notes. Very few people ask me to."
+  :wren   => "So you made it nicer for me. Okay. I think I’d rather have this one."
+}
+
+pub fn owning_up(admission: Admission) -> Text {
+  "You owned up to {scenes.name(admission.listener)} about {topic(admission.detail)}."
+}
+
+table topic(detail: Detail) -> Str {
+  :why    => "why it happened"
+  :who    => "who did it"
+  :deed   => "the cake"
+  :answer => "your answer"
+  :ending => "the ending"
 }

@@ -1,4 +1,4 @@
-// Listeners interrupt, and the player gives way to them or doesn't.
+// Listeners interrupt, and the player gives way to them, owns up or does neither.
 import ../rules/listeners
 import ../rules/occasion { Listener, Occasion }
 import ../rules/story { Detail, Story }
@@ -9,17 +9,35 @@ import ../session
 import ./chapter { GoOn, Heading, Speech }
 
 pub view Challenge(occasion: Occasion, draft: Story) {
+  live admissions = session.life.admissions_at(occasion)
+  live unsettled = listeners.overruled(session.life, occasion, draft)
+
   <Heading title={scenes.scene(occasion).title}/>
   <p class="aside">{scenes.scene(occasion).hint}</p>
-  for listener in occasion.audience() { <Objections listener={listener} draft={draft}/> }
-  if listeners.is_disputed(session.life, draft) {
+
+  // The newest answer comes first, so that it's in view on a phone.
+  for admission in @admissions.reversed() {
+    <Speech
+      speaker={scenes.name(admission.listener)}
+      words={objections.answer_to_owning_up(admission.listener)}
+    />
+    <p class="aside">{objections.owning_up(admission)}</p>
+  }
+  for listener in occasion.audience() {
+    <Objections occasion={occasion} listener={listener} draft={draft}/>
+  }
+  if @unsettled.is_empty() {
+    if @admissions.is_empty() {
+      <p>"“Yes, of course,” you say. “That’s how it was.” Nobody has anything to add."</p>
+    }
+    <GoOn label="Finish the story"/>
+  } else {
     <footer>
       <GoOn label="Stick to your story"/>
-      <p>"Or give way, and tell that part as they heard it."</p>
+      if @unsettled.any(detail => not session.life.is_owning_up(detail)) {
+        <p>"Or give way, and tell that part as they heard it."</p>
+      }
     </footer>
-  } else {
-    <p>"“Yes, of course,” you say. “That’s how it was.” Nobody has anything to add."</p>
-    <GoOn label="Finish the story"/>
   }
 }
 
@@ -29,23 +47,42 @@ fn give_way(listener: Listener, detail: Detail) {
   Window.scroll_to("top")
 }
 
-view Objections(listener: Listener, draft: Story) {
-  live name = scenes.name(listener)
-  live disputed = listeners.disputed(session.life, listener, draft)
+action own_up(listener: Listener, detail: Detail) {
+  restart if running
 
-  if listeners.last_hearing(session.life, listener) is some(hearing) and not @disputed.is_empty() {
+  session.play(:own_up(listener, detail))
+  await chapter.show_heading()
+}
+
+view Objections(occasion: Occasion, listener: Listener, draft: Story) {
+  live name = scenes.name(listener)
+  live unsettled = listeners.unsettled(session.life, occasion, draft, listener)
+
+  if listeners.last_hearing(session.life, listener) is some(hearing) and not @unsettled.is_empty() {
     <Speech speaker={@name} words={objections.interruption(listener, hearing)}/>
-    <ul class="objections" aria-label="{@name} objects">
-      for detail in @disputed {
+    // As with GoOn, the key keeps a double press off whichever button has moved under it.
+    <ul class="objections" key={session.game} aria-label="{@name} objects">
+      for detail in @unsettled {
         <li>
           <q>{objections.correction(detail, hearing.story.at(detail))}</q>
-          <button
-            class="small"
-            aria-label="Give way to {@name}: {wording.question(detail)}"
-            on.click={give_way(listener, detail)}
-          >
-            "Give way"
-          </button>
+          if listeners.can_own_up(session.life, draft, listener, detail) {
+            <button
+              class="small"
+              aria-label="Own up to {@name}: {wording.question(detail)}"
+              on.click={own_up(listener, detail)}
+            >
+              "Own up"
+            </button>
+          }
+          if not session.life.is_owning_up(detail) {
+            <button
+              class="small"
+              aria-label="Give way to {@name}: {wording.question(detail)}"
+              on.click={give_way(listener, detail)}
+            >
+              "Give way"
+            </button>
+          }
         </li>
       }
     </ul>

@@ -61,7 +61,7 @@ pub action start_over() {
   await show_heading()
 }
 
-fn show_heading() {
+pub fn show_heading() {
   await next_draw()
   Window.focus("chapter")
   Window.scroll_to("top")

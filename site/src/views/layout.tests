@@ -171,3 +171,13 @@ test "a double press that slices the pearl doesn't hold the ring that scrolls un
   tap_at(tab, css("canvas"), x, y)
   expect tab.has_text(css("h3"), "As told to")
 }
+
+test "on a phone, an answer to owning up is in view" {
+  set_time_limit(120s)
+  screen = open_at(each((320, 568), (667, 375)))
+  tab = screen.tab
+  load(tab, samples.eager_wedding())
+  screen.go_on("Own up to Robin: The ending")
+  screen.go_on("Own up to Sam: Why")
+  expect tab.texts(css(words))[0].starts_with("“Oh, love.")
+}
