@@ -97,7 +97,7 @@ figcaption { margin-top: 0.9rem; color: inherit }
 
 .gold-note { margin-top: 0.4rem; font: 0.85rem var(--font-sans); color: var(--faint) }
 
-h3, .chapter hgroup p, cite, dt, .detail > span {
+h3, .chapter hgroup p, cite, dt, .detail > span, .standings > p {
   font: 600 0.68rem / 1.3 var(--font-sans);
   letter-spacing: 0.1em;
   text-transform: uppercase;
@@ -147,6 +147,15 @@ blockquote p { margin: 0; font: italic 1.2rem / 1.3 var(--serif) }
 .go-on:hover { box-shadow: 0 0 1.4rem #e6dcff55 }
 .chapter > footer { display: flex; align-items: center; gap: 1rem }
 .chapter > footer p, .chapter > .aside { font: 0.85rem var(--font-sans); color: var(--faint) }
+
+/* How the listeners stand */
+
+.standings { display: grid; gap: 0.25rem; font: 0.85rem var(--font-sans); color: var(--faint) }
+.standings ul { display: grid; margin: 0; padding: 0; list-style: none }
+.standings ul:has(.reasons) { gap: 0.6rem }
+.standings li { margin: 0 }
+.standings strong { margin-right: 0.4rem; font: 1.1rem var(--serif); color: var(--paper) }
+.reasons { display: block }
 
 /* Choosing a version of each detail */
 

@@ -1,7 +1,7 @@
 // Saves from before there were standings. They're written out here as that page wrote them.
 import json
 import test_tabs { BrowserTab, css }
-import ./playing { open }
+import ./playing { open, standings_shown }
 import ./rules/samples { dropped_and_rain }
 import ./rules/story { Story, original }
 
@@ -27,4 +27,11 @@ test "an old draft with a stretch too many starts again from memory, and can be 
   tab.click("Rain")
   tab.reload()
   expect tab.texts(chosen) == ["Envy", "Me", "Flung", "Blamed Colin", "Rain"]
+}
+
+test "an old draft that was interrupted is kept, with a forecast" {
+  tab = open_old_save([original; 3], `{"challenged":` + json.encode(dropped_and_rain) + "}")
+  expect tab.texts(css(".story mark"))
+    == ["ran off with the cake and dropped it in the grass", "it rained, and we all went home"]
+  expect standings_shown(tab) == ["Robin: still wary", "Sam: wary to cold"]
 }

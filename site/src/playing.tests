@@ -56,6 +56,8 @@ pub fn tell_and_go_on(tab: BrowserTab, versions: [Str]) {
   tab.click("Let the years pass")
 }
 
+pub fn standings_shown(tab: BrowserTab) -> List<Text> { tab.texts(css(".standings strong")) }
+
 // What's chosen on each occasion of a life in which every detail ends up with a different history.
 // The reason is fully polished, and the ending and the culprit are smoothed. The cake is changed
 // twice, but not twice running, and the answer only in the last telling.

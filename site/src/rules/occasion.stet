@@ -29,4 +29,9 @@ pub fn Occasion.audience(self) -> List<Listener> {
   if @guest is some(guest) { [@asker, guest] } else { [@asker] }
 }
 
+// The next occasion after this one that a listener will be at.
+pub fn Occasion.next_for(self, listener: Listener) -> Occasion? {
+  Occasion.all.first_where(later => Int(later) > Int(self) and later.is_heard_by(listener))
+}
+
 claim Occasion.all.size == 8

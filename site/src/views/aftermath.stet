@@ -6,6 +6,7 @@ import ../script/reactions
 import ../script/scenes
 import ../script/wording
 import ../session
+import ./audience { Audience }
 import ./chapter { GoOn, Heading }
 
 pub view Aftermath(occasion: Occasion) {
@@ -39,5 +40,6 @@ pub view Aftermath(occasion: Occasion) {
     "The memory stings {@sting} out of {feel.worst_sting}."
     <progress max={feel.worst_sting} value={@sting}></progress>
   </label>
+  <Audience occasion={occasion}/>
   <GoOn label="Let the years pass"/>
 }

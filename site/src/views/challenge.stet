@@ -6,6 +6,7 @@ import ../script/objections
 import ../script/scenes
 import ../script/wording
 import ../session
+import ./audience { Audience }
 import ./chapter { GoOn, Heading, Speech }
 
 pub view Challenge(occasion: Occasion, draft: Story) {
@@ -26,10 +27,11 @@ pub view Challenge(occasion: Occasion, draft: Story) {
   for listener in occasion.audience() {
     <Objections occasion={occasion} listener={listener} draft={draft}/>
   }
+  if @unsettled.is_empty() and @admissions.is_empty() {
+    <p>"“Yes, of course,” you say. “That’s how it was.” Nobody has anything to add."</p>
+  }
+  <Audience occasion={occasion}/>
   if @unsettled.is_empty() {
-    if @admissions.is_empty() {
-      <p>"“Yes, of course,” you say. “That’s how it was.” Nobody has anything to add."</p>
-    }
     <GoOn label="Finish the story"/>
   } else {
     <footer>

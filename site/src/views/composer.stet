@@ -8,6 +8,7 @@ import ../script/scenes
 import ../script/standings
 import ../script/wording
 import ../session
+import ./audience { Audience }
 import ./chapter { GoOn, Heading, Speech }
 
 table describe(felt: Feel) -> Str {
@@ -32,6 +33,7 @@ pub view Composer(occasion: Occasion, draft: Story) {
   <p>{@scene.setting}</p>
   <Speech speaker={scenes.name(occasion.asker)} words={@scene.request}/>
   <p class="aside">{occasion.audience().map(familiarity).join(" ")}</p>
+  <Audience occasion={occasion}/>
   if standings.cause_of_one_stretch(session.life) is some(cause) { <p class="doubt">{cause}</p> }
   <div class="details">
     for detail in Detail.all {
