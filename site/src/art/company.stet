@@ -3,6 +3,7 @@ import ../rules/game { Game }
 import ../rules/listeners
 import ../rules/mood { Mood }
 import ../rules/occasion { Listener, Occasion, age_at_visit }
+import ../rules/standing
 import ../rules/story { original }
 import ../script/reactions
 import ./brush { Brush }
@@ -17,6 +18,7 @@ const askers_seat = 610.0
 const guests_seat = 205.0
 
 const objecting = Face { smile: -0.1, worry: -0.3, gape: 0.5 }
+const unconvinced = Face { smile: -0.35, worry: -0.5 }
 
 table face_for(mood: Mood) -> Face {
   :pained => Face { smile: -0.9, worry: 1.0 }
@@ -26,16 +28,23 @@ table face_for(mood: Mood) -> Face {
 
 pub fn at_occasion(game: Game, occasion: Occasion) -> List<Sitter> {
   mood = reactions.reaction(occasion, game.telling()).mood
-  is_caught_out = occasion.audience().any(listener => is_objecting(game, listener))
+  is_caught_out = occasion.audience().any(listener => is_objecting(game, occasion, listener))
   your_face = face_for(if is_caught_out { :pained } else { mood })
   you = Sitter { person: cast.you(occasion.age), x: your_seat, face: your_face }
   others = occasion.audience().map(listener => Sitter {
     person: cast.listener(listener, occasion.age),
     x: if listener == occasion.asker { askers_seat } else { guests_seat },
-    face: if is_objecting(game, listener) { objecting } else { face_for(mood) },
+    face: face_of(game, occasion, listener, mood),
   })
 
   others + [you]
+}
+
+fn face_of(game: Game, occasion: Occasion, listener: Listener, mood: Mood) -> Face {
+  if is_objecting(game, occasion, listener) { return objecting }
+  impression = standing.impression_of(game.life, occasion, game.telling(), listener)
+  if game.stage == :told and mood == :warm and not impression.can_smile() { return unconvinced }
+  face_for(mood)
 }
 
 pub fn at_visit(game: Game) -> List<Sitter> {
@@ -51,8 +60,9 @@ pub fn at_visit(game: Game) -> List<Sitter> {
   ]
 }
 
-fn is_objecting(game: Game, listener: Listener) -> Bool {
-  game.stage is :challenged(draft) and not listeners.disputed(game.life, listener, draft).is_empty()
+fn is_objecting(game: Game, occasion: Occasion, listener: Listener) -> Bool {
+  game.stage is :challenged(draft)
+    and not listeners.unsettled(game.life, occasion, draft, listener).is_empty()
 }
 
 pub fn draw(brush: Brush, sitters: [Sitter], time: F64) {

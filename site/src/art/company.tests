@@ -20,3 +20,19 @@ test "Edie smiles at the details that you kept, and at no others" {
     expect (at_visit(game)[0].face.smile > 0.0) == has_kept
   }
 }
+
+test "a listener whose only objection was owned up to stops objecting" {
+  var game = game_after(samples.eager_start)
+  game.play(:go_on)
+  game.play(:own_up(:robin, :ending))
+  expect objectors(game) == [cast.listener(:sam, 30)]
+}
+
+test "after a warm telling, whoever counted two differences doesn't smile" {
+  var game = samples.eager_wedding()
+  (to_robin, to_sam) = (each(false, true), each(false, true))
+  if to_robin { game.play(:own_up(:robin, :ending)) }
+  if to_sam { game.play(:own_up(:sam, :why)) }
+  game.play(:go_on)
+  expect at_occasion(game, :wedding)[..2].map(it => it.face.smile > 0.0) == [to_robin, to_sam]
+}

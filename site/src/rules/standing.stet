@@ -11,6 +11,8 @@ pub type Standing = cold | wary | open | fond | close
 // has heard it before counts differences, which leaves out one that was owned up to.
 pub data Impression { mood: Mood?, differences: Int? }
 
+pub fn Impression.can_smile(self) -> Bool { not (@differences is some(count) and count >= 2) }
+
 // What a telling does to one listener, and why.
 pub data Shift { from: Standing, to: Standing, impression: Impression }
 

@@ -5,13 +5,13 @@ import ../rules/story { Story }
 
 pub data Reaction { mood: Mood, text: Text }
 
-pub fn reaction(occasion: Occasion, told: Story) -> Reaction {
+pub fn reaction(occasion: Occasion, told: Story, can_smile: Bool = true) -> Reaction {
   polish = told.at(occasion.minds)
-  Reaction { mood: mood_of(occasion, told), text: outcomes(occasion)[Int(polish)] }
+  Reaction { mood: mood_of(occasion, told), text: outcomes(occasion, can_smile)[Int(polish)] }
 }
 
 // What comes of the raw, the smoothed and the polished version, in that order.
-fn outcomes(occasion: Occasion) -> [Text; 3] {
+fn outcomes(occasion: Occasion, can_smile: Bool) -> [Text; 3] {
   match occasion {
     :tent => {
       // Nothing can be fully polished this early in life, here or on the date.
@@ -78,8 +78,8 @@ fn outcomes(occasion: Occasion) -> [Text; 3] {
         + "comforting. It’s the last story you tell in that room.",
       "“Home, then,” says Sam. “That’s all right. Everyone has to go home.” You listen to the "
         + "gutters together until it gets light.",
-      "“Till sunset,” says Sam, eyes closed, smiling. You stay until yours is the only hand "
-        + "that’s holding on. You wouldn’t take back a word.",
+      "“Till sunset,” says Sam, eyes closed{if can_smile { ", smiling" } else { "" }}. You stay "
+        + "until yours is the only hand that’s holding on. You wouldn’t take back a word.",
     ]
   }
 }

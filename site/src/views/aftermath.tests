@@ -132,3 +132,13 @@ test "each occasion says who will keep the story, however it went down" {
     }
   }
 }
+
+test "Sam is said to smile at Laughter, unless Sam counted a second difference" {
+  tab = open()
+  load(tab, game_after([rain; 7]))
+  tell(tab, ["Laughter"])
+  expect tab.has_text(css(".reaction"), "says Sam, eyes closed, smiling. You stay")
+  load(tab, game_after([rain; 7]))
+  tell(tab, ["Laughter", "Dropped"])
+  expect tab.has_text(css(".reaction"), "says Sam, eyes closed. You stay")
+}
