@@ -146,20 +146,24 @@ blockquote p { margin: 0; font: italic 1.2rem / 1.3 var(--serif) }
 
 .go-on:hover { box-shadow: 0 0 1.4rem #e6dcff55 }
 .chapter > footer { display: flex; align-items: center; gap: 1rem }
-.chapter > footer p, .chapter > .aside { font: 0.85rem var(--font-sans); color: var(--faint) }
+
+.chapter > footer p, .chapter > :is(.aside, .keepers-key) {
+  font: 0.85rem var(--font-sans);
+  color: var(--faint);
+}
 
 /* How the listeners stand */
 
 .standings { display: grid; gap: 0.25rem; font: 0.85rem var(--font-sans); color: var(--faint) }
 .standings ul { display: grid; margin: 0; padding: 0; list-style: none }
 .standings ul:has(.reasons) { gap: 0.6rem }
-.standings li { margin: 0 }
+.standings :is(p, li) { margin: 0 }
 .standings strong { margin-right: 0.4rem; font: 1.1rem var(--serif); color: var(--paper) }
 .reasons { display: block }
 
 /* Choosing a version of each detail */
 
-.chapter > .doubt { font: 0.85rem var(--font-sans); color: var(--rose) }
+.chapter > .doubt { margin-top: -0.5rem; font: 0.85rem var(--font-sans); color: var(--rose) }
 .details { margin-inline: -0.5rem }
 
 .detail {
@@ -180,12 +184,13 @@ blockquote p { margin: 0; font: italic 1.2rem / 1.3 var(--serif) }
 .hint { grid-column: 2 / -1; font: italic 1rem / 1.3 var(--serif); color: var(--rose) }
 
 .version {
+  position: relative;
   display: flex;
   flex-direction: column;
   gap: 0;
   height: auto;
   min-height: 2.9rem;
-  padding: 0.2rem;
+  padding: 0.5rem 0.2rem 0.2rem;
   border: 1px solid #6d6382;
   border-radius: 0.6rem;
   background: none;
@@ -199,7 +204,9 @@ blockquote p { margin: 0; font: italic 1.2rem / 1.3 var(--serif) }
 .version.stretch { border-style: dashed }
 .version.rehearsed { border-color: var(--gold); color: var(--gold) }
 .version:enabled:hover { border-color: var(--paper) }
-.version:disabled { border-color: var(--edge); opacity: 0.5 }
+.version:disabled { border-color: #3a334880; opacity: 1 }
+.version:disabled > span { opacity: 0.5 }
+.version:disabled > small { opacity: 0.38 }
 
 .version[aria-pressed="true"] {
   border-color: transparent;
@@ -217,6 +224,25 @@ blockquote p { margin: 0; font: italic 1.2rem / 1.3 var(--serif) }
   background: var(--faint);
   filter: blur(4px);
 }
+
+/* The marks sit on a version's edge, so that they take no room from the choices. */
+.keepers { position: absolute; top: -0.45rem; right: 0.15rem; display: flex }
+
+.initial {
+  display: inline-block;
+  width: 1rem;
+  border-radius: 50%;
+  box-shadow: 0 0 0 1px var(--night);
+  color: var(--night);
+  font: 700 0.68rem / 1rem var(--font-sans);
+  text-align: center;
+}
+
+.initial.robin { background: #8fce9b }
+.initial.sam { background: #a3bcec }
+.initial.okafor { background: #ec9dbd }
+.initial.wren { background: #c9adea }
+.keepers-key { display: flex; flex-wrap: wrap; gap: 0.25rem 0.6rem }
 
 /* Being contradicted */
 

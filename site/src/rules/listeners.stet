@@ -2,7 +2,7 @@
 // or at the original afternoon, since a listener knows neither.
 import ./life { Admission, Layer, Life }
 import ./occasion { Listener, Occasion }
-import ./story { Detail, Story }
+import ./story { Detail, Polish, Story }
 
 pub data Hearing { occasion: Occasion, story: Story }
 
@@ -20,6 +20,11 @@ pub fn last_hearing_in(layers: [Layer], listener: Listener) -> Hearing? {
   past = Occasion.all[..layers.size]
   index = try past.find_last_where(occasion => occasion.is_heard_by(listener))
   Hearing { occasion: past[index], story: layers[index].told }
+}
+
+// Everyone who last heard this version, wherever they are now.
+pub fn keepers(life: Life, detail: Detail, polish: Polish) -> List<Listener> {
+  Listener.all.filter(listener => last_hearing(life, listener)?.story.at(detail) == polish)
 }
 
 // The details of a draft that this listener would object to.

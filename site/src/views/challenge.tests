@@ -44,7 +44,7 @@ test "giving way to one listener can set off the other" {
 
   tab.click("Stick to your story")
   tab.click("Let the years pass")
-  expect tab.attribute("Howling", "aria-description") == "told last time"
+  expect tab.attribute("Howling", "aria-description") == "told last time; kept by Robin, Sam"
 }
 
 test "once everyone is satisfied, the story can be finished" {

@@ -19,6 +19,13 @@ table describe(felt: Feel) -> Str {
   :forgotten  => "forgotten"
 }
 
+table initial(listener: Listener) -> Str {
+  :robin  => "R"
+  :sam    => "S"
+  :okafor => "O"
+  :wren   => "W"
+}
+
 fn familiarity(listener: Listener) -> Text {
   name = scenes.name(listener)
   hearing = listeners.last_hearing(session.life, listener) else return "{name} has never heard it."
@@ -28,13 +35,12 @@ fn familiarity(listener: Listener) -> Text {
 pub view Composer(occasion: Occasion, draft: Story) {
   live scene = scenes.scene(occasion)
   live stretches = feel.stretches_left(session.life, draft)
+  live keepers = Listener.all.filter(it => listeners.last_hearing(session.life, it) is not none)
 
   <Heading title={@scene.title}/>
   <p>{@scene.setting}</p>
   <Speech speaker={scenes.name(occasion.asker)} words={@scene.request}/>
   <p class="aside">{occasion.audience().map(familiarity).join(" ")}</p>
-  <Audience occasion={occasion}/>
-  if standings.cause_of_one_stretch(session.life) is some(cause) { <p class="doubt">{cause}</p> }
   <div class="details">
     for detail in Detail.all {
       <div
@@ -51,6 +57,16 @@ pub view Composer(occasion: Occasion, draft: Story) {
       </div>
     }
   </div>
+  if not @keepers.is_empty() {
+    <p class="keepers-key">
+      "Kept by"
+      for listener in @keepers {
+        " " <span><Initial listener={listener}/>" {scenes.name(listener)}"</span>
+      }
+    </p>
+  }
+  <Audience occasion={occasion}/>
+  if standings.cause_of_one_stretch(session.life) is some(cause) { <p class="doubt">{cause}</p> }
   <footer>
     <GoOn label="Tell it this way"/>
     <p role="status">
@@ -66,16 +82,29 @@ pub view Composer(occasion: Occasion, draft: Story) {
 view Version(draft: Story, detail: Detail, polish: Polish) {
   live felt = feel.feel_of(session.life, detail, polish)
   live gist = wording.gist(detail, polish)
+  live keepers = listeners.keepers(session.life, detail, polish)
+  live kept_by = if @keepers.is_empty() {
+    ""
+  } else {
+    "; kept by {@keepers.map(it => scenes.name(it)).join(", ")}"
+  }
 
   <button
     class="version {@felt.name}"
     aria-label={if @felt == :forgotten { "Something else" } else { @gist }}
-    aria-description={describe(@felt)}
+    aria-description="{describe(@felt)}{@kept_by}"
     aria-pressed={draft.at(detail) == polish}
     disabled={not feel.can_choose(session.life, draft, detail, polish)}
     on.click={session.play(:choose(detail, polish))}
   >
     if @felt == :forgotten { <span class="smudge"></span> } else { <span>{@gist}</span> }
     <small>{describe(@felt)}</small>
+    <b class="keepers">
+      for listener in @keepers { <Initial listener={listener}/> }
+    </b>
   </button>
+}
+
+view Initial(listener: Listener) {
+  <i class="initial {listener.name}" title={scenes.name(listener)}>{initial(listener)}</i>
 }

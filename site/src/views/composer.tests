@@ -41,9 +41,9 @@ fn versions_of(tab: BrowserTab, question: Str) -> List<Text> {
 test "each version says how it feels, and a forgotten one has no name" {
   tab = open()
   load(tab, game_after([dare_and_rain, dare_and_rain.changed(:who, :smoothed)]))
-  expect versions_of(tab, "Why") == ["forgotten", "A dare remembered", "Wasps a stretch"]
+  expect versions_of(tab, "Why") == ["forgotten", "A dare remembered R S", "Wasps a stretch"]
   expect versions_of(tab, "Who")
-    == ["Me remembered", "Both of us told last time", "Colin too far, for now"]
+    == ["Me remembered R", "Both of us told last time S", "Colin too far, for now"]
   expect tab.texts(css(".version[aria-pressed=true] span"))
     == ["A dare", "Me", "Flung", "Blamed Colin", "Rain"]
 
@@ -79,4 +79,40 @@ test "the page names whoever leaves you with one stretch" {
   expect tab.is_visible(
     "Robin is cold and Mrs. Okafor is wary, so you have one stretch instead of two."
   )
+}
+
+// Each version that somebody keeps, with their names.
+fn marks(tab: BrowserTab) -> List<Text> {
+  names = tab.texts(css(".keepers:has(i)"))
+  versions = tab.texts(css(".version:has(i) > span"))
+  List.filled_by(names.size, i => "{versions[i]}: {names[i]}")
+}
+
+test "each version is marked with everyone who keeps it, in the room or not" {
+  tab = open()
+  load(tab, game_after([]))
+  expect marks(tab).is_empty()
+  load(tab, game_after([samples.rain]))
+  expect marks(tab) == ["Envy: R", "Me: R", "Flung: R", "Blamed Colin: R", "Rain: R"]
+  load(tab, game_after(samples.eager_life[..5]))
+  expect tab.texts(css(".keepers-key")) == ["Kept by R Robin S Sam O Mrs. Okafor W Wren"]
+  expect marks(tab) == [
+    "Envy: R S O W",
+    "Me: R S O",
+    "Both of us: W",
+    "Flung: O W",
+    "Dropped: R S",
+    "Blamed Colin: R S W",
+    "Kept quiet: O",
+    "Howling: R S O W",
+  ]
+}
+
+test "a forgotten version is marked, for a screen reader too, but stays unreadable" {
+  tab = open()
+  load(tab, game_after([samples.rain, samples.dare, samples.dare]))
+  expect versions_of(tab, "Why") == ["forgotten R", "A dare remembered S O", "Wasps a stretch"]
+  expect tab.attribute("Something else", "aria-description") == "forgotten; kept by Robin"
+  expect tab.attribute("A dare", "aria-description") == "remembered; kept by Sam, Mrs. Okafor"
+  expect tab.attribute("Wasps", "aria-description") == "a stretch"
 }
