@@ -2,7 +2,7 @@
 import json
 import test_tabs { BrowserTab, css }
 import ./playing { open, standings_shown }
-import ./rules/samples { dropped_and_rain }
+import ./rules/samples { dropped_and_rain, eager_life }
 import ./rules/story { Story, original }
 
 with test_tabs
@@ -34,4 +34,11 @@ test "an old draft that was interrupted is kept, with a forecast" {
   expect tab.texts(css(".story mark"))
     == ["ran off with the cake and dropped it in the grass", "it rained, and we all went home"]
   expect standings_shown(tab) == ["Robin: still wary", "Sam: wary to cold"]
+}
+
+test "an old finished life has the cracks and the standings that its tellings give" {
+  tab = open_old_save(eager_life, `"sliced"`)
+  expect tab.attribute(css("canvas"), "aria-description")
+    == "A crack marks each detail told over an unsettled objection: Why, The cake, The ending at 30; "
+      + "Who at 47; Why, The cake, Your answer at 63; The cake, The ending at 76."
 }

@@ -121,6 +121,13 @@ fn draw_years(brush: Brush, life: Life) {
       angle = start_angle(detail) + wedge / 2.0
       draw_bead(brush, angle.cos() * radius, angle.sin() * radius)
     }
+
+    // A crack runs along its ring, short of the middle of the wedge, where there may be a bead.
+    for detail in pearl.cracks_at(life, occasion) {
+      angle = start_angle(detail) + wedge / 4.0
+      (x, y) = (angle.cos() * radius, angle.sin() * radius)
+      brush.at(x, y, () => draw_crack(brush), turn: angle + pi / 2.0)
+    }
   }
 }
 
@@ -137,6 +144,13 @@ fn draw_wedges(brush: Brush, life: Life) {
 fn draw_bead(brush: Brush, x: F64, y: F64) {
   brush.disc(x, y, 7.5, "#3a2418")
   brush.disc(x, y, 6.0, gold)
+}
+
+// It's dark with pale edges, so that it shows on any layer.
+fn draw_crack(brush: Brush) {
+  zigzag = "M-16 1 L-9 -3 L-4 3 L0 0 L4 -3 L9 3 L16 -1"
+  brush.line(zigzag, "#ffd9d4", 7.0)
+  brush.line(zigzag, "#14060c", 4.0)
 }
 
 // From outside, the pearl is as bright as the memory is painless.
@@ -163,15 +177,20 @@ fn draw_legend(brush: Brush) {
     brush.label(meaning(polish), x, y + 27.0 + growth / 2.0, "#cfc5da", size: size)
   }
 
-  lines = if size <= 24 {
-    "told twice running,\nand memory changed"
+  (bead, crack) = if size <= 24 {
+    ("told twice running,\nand memory changed", "told over an\nunsettled objection")
   } else {
-    "told twice\nrunning,\nand memory\nchanged"
+    ("told twice\nrunning,\nand memory\nchanged", "told over an\nunsettled\nobjection")
   }
 
-  draw_bead(brush, 838.0, 442.0 - growth / 2.0)
-  for i, line in lines.lines() {
-    brush.label(line, 838.0, 470.0 + F64(i * (size + 4)), "#cfc5da", size: size)
+  bead_y = 400.0 - growth * 4.6
+  crack_y = bead_y + 54.0 + F64(bead.lines().size * (size + 4))
+  draw_bead(brush, 838.0, bead_y)
+  brush.at(838.0, crack_y, () => draw_crack(brush))
+  for (y, lines) in [(bead_y, bead), (crack_y, crack)] {
+    for i, line in lines.lines() {
+      brush.label(line, 838.0, y + 28.0 + growth / 2.0 + F64(i * (size + 4)), "#cfc5da", size: size)
+    }
   }
 }
 

@@ -1,8 +1,9 @@
 // A finished life as a pearl. Edie's version is the core, each telling is a ring around it, and
 // what's remembered at the end is the skin.
 import ./life { Life }
+import ./listeners
 import ./occasion { Occasion }
-import ./story { Story, original }
+import ./story { Detail, Story, original }
 
 pub type Ring = core | telling(Occasion) | skin
 
@@ -22,6 +23,13 @@ pub fn story_in(life: Life, ring: Ring) -> Story {
     :telling(occasion) => life.layers[Int(occasion)].told
     :skin => life.memory()
   }
+}
+
+// The details that were told over an unsettled objection.
+pub fn cracks_at(life: Life, occasion: Occasion) -> List<Detail> {
+  require Int(occasion) < life.layers.size
+
+  listeners.overruled(life, occasion, life.layers[Int(occasion)].told)
 }
 
 pub proof fn no_layer_is_lost(life: Life) {

@@ -106,8 +106,10 @@ pub fn eager_wedding() -> Game {
 }
 
 // Rain is told in the tent and on the first date, and is the memory from then on.
-pub fn rainy_pearl() -> Game {
-  var game = game_after([rain; 8])
+pub fn rainy_pearl() -> Game { sliced(game_after([rain; 8])) }
+
+// Goes on to the end, changing nothing more.
+pub fn sliced(take game: Game) -> Game {
   while game.stage != :sliced { game.play(:go_on) }
   game
 }

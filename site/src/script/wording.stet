@@ -43,6 +43,8 @@ pub table question(detail: Detail) -> Str {
   :ending => "The ending"
 }
 
+pub fn questions(details: [Detail]) -> Text { details.map(detail => question(detail)).join(", ") }
+
 // A version in a word or two, for a button or a table.
 pub table gist(detail: Detail, polish: Polish) -> Str {
   :why    | :raw      => "Envy"

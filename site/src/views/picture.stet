@@ -3,6 +3,7 @@ import browser
 import ../art/brush { Brush }
 import ../art/slice
 import ../art/theater { Theater }
+import ../rules/occasion { Occasion }
 import ../rules/pearl { Ring }
 import ../script/wording
 import ../session
@@ -64,6 +65,16 @@ fn keep_touches_on_pearl(canvas: HTMLCanvasElement) {
   }, passive: false)
 }
 
+fn cracks_in_words() -> Text {
+  cracked = Occasion.all.filter_map(occasion => {
+    cracks = pearl.cracks_at(session.life, occasion)
+    if cracks.is_empty() { none } else { some("{wording.questions(cracks)} at {occasion.age}") }
+  })
+
+  if cracked.is_empty() { return "The pearl has no cracks." }
+  "A crack marks each detail told over an unsettled objection: {cracked.join("; ")}."
+}
+
 pub view Picture() {
   claim never uses Storage.set
 
@@ -72,6 +83,7 @@ pub view Picture() {
     height="720"
     role="img"
     aria-label="A drawing of this story: {wording.in_full(session.shown)}"
+    aria-description={if session.stage == :sliced { some(cracks_in_words()) } else { none }}
     class.sliced={session.stage == :sliced}
     on.pointerdown={follow_pointer(event)}
     on.pointermove={follow_pointer(event)}

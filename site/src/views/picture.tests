@@ -60,13 +60,14 @@ test "the drawing follows the draft, and goes back unless the change was told tw
 }
 
 // A wedge from the core out to the skin. Each ring is r, s or p for its polish, with a * after it
-// if it has a bead.
+// if it has a bead, and a ! if it has a crack.
 fn read_wedge(tab: BrowserTab, wedge: Int) -> Text {
   var rings = ""
   for radius in [38.0, 51.0, 70.0, 89.0, 108.0, 127.0, 146.0, 165.0, 184.0, 211.0] {
     blue = color_in_pearl(tab, F64(wedge) + 0.78, radius).b
     rings.add(if blue < 120 { "r" } else if blue < 208 { "s" } else { "p" })
     if is_yellow(color_in_pearl(tab, F64(wedge) + 0.5, radius)) { rings.add("*") }
+    if radius > 42.0 and color_in_pearl(tab, F64(wedge) + 0.25, radius).r < 60 { rings.add("!") }
   }
 
   rings
@@ -83,7 +84,29 @@ test "the sliced pearl shows every telling, and a bead wherever the memory chang
   tab.resize(1600, 950)
   wait(5s)
   expect List.filled_by(5, wedge => read_wedge(tab, wedge))
-    == ["rrss*sspp*pp", "rrrrrss*sss", "rrrrsrsrrr", "rrrrrrrrsr", "rss*sssssss"]
+    == ["rrss*s!sp!p*!p!p", "rrrrrss*s!s!s", "rrrrs!rs!r!r!r", "rrrrrrrrs!r", "rss*sssssss"]
+}
+
+test "a crack shows beside a bead, and an owning up leaves none" {
+  set_time_limit(120s)
+  tab = open()
+  tab.resize(1280, 800)
+  tab.set_reduced_motion(true)
+  load(tab, samples.sliced(game_after(samples.brazen_life)))
+  for age in ["You", "30"] {
+    tab.click(age)
+    wait(2s)
+    expect List.filled_by(5, wedge => read_wedge(tab, wedge))
+      == ["rrrrrrrrrr", "rrrss*!sssss", "rrrss*!sssss", "rrrrrrrrrr", "rrrrs!rrr!r!r"]
+  }
+
+  var game = samples.eager_wedding()
+  game.play(:own_up(:robin, :ending))
+  game.play(:own_up(:sam, :why))
+  load(tab, samples.sliced(game))
+  wait(2s)
+  expect List.filled_by(5, wedge => read_wedge(tab, wedge))
+    == ["rrsrrrrrrr", "rrrrrrrrrr", "rrrrs!rrr!r!r", "rrrsrrrr!rr", "rsrrrrrrrr"]
 }
 
 test "her picnic stays as it happened, while yours follows the chosen layer" {
