@@ -311,6 +311,10 @@ canvas.sliced { cursor: crosshair; touch-action: pan-y }
 .comparison tr:hover { --row-background: #282235 }
 .comparison table { table-layout: fixed; width: 100% }
 .comparison tbody tr > :nth-child(3) { color: var(--gold) }
+.ring-notes { display: grid; align-items: start; margin-top: 0.6rem }
+.ring-notes > * { grid-area: 1 / 1 }
+.ring-notes > :not(.shown) { visibility: hidden }
+.closing { display: block; margin-bottom: 0.15rem; font: italic 1rem var(--serif) }
 
 @media (prefers-reduced-motion: no-preference) {
   .chapter > * { animation: appear 0.5s }

@@ -41,4 +41,5 @@ test "an old finished life has the cracks and the standings that its tellings gi
   expect tab.attribute(css("canvas"), "aria-description")
     == "A crack marks each detail told over an unsettled objection: Why, The cake, The ending at 30; "
       + "Who at 47; Why, The cake, Your answer at 63; The cake, The ending at 76."
+  expect standings_shown(tab) == ["Robin: open", "Sam: wary", "Mrs. Okafor: wary", "Wren: fond"]
 }

@@ -37,7 +37,12 @@ pub fn reasons(shift: Shift, has_owned_up: Bool) -> Text {
   var sentences = List<Text>()
   if shift.impression.mood is some(mood) { sentences.push("{taken(mood)}: {in_steps(for_mood)}.") }
   if shift.impression.differences is some(count) {
-    noticed = if count == 0 { "No differences" } else { count.with_noun("difference", "differences") }
+    noticed = if count == 0 {
+      "No differences"
+    } else {
+      count.with_noun("difference", "differences")
+    }
+
     aside = if has_owned_up { ", apart from what you owned up to" } else { "" }
     sentences.push("{noticed} from what they’d heard{aside}: {in_steps(for_differences)}.")
   }
@@ -60,4 +65,31 @@ table in_steps(steps: Int) -> Str {
   0    => "no change"
   -1   => "a step lost"
   else => "two steps lost"
+}
+
+// Any standing can come of the truth or of lies, and after any reaction, so these say nothing of
+// what was told or how it went down.
+pub table closing_line(listener: Listener, last: Standing) -> Str {
+  :robin  | :cold or :wary  => "Robin is still your friend, but saves the real news for someone else."
+  :robin  | :open           => "Robin sends a card every birthday. There’s usually a cake on it."
+  :robin  | :fond or :close => "Robin still sits up past midnight with you, as if under canvas."
+  :sam    | :cold or :wary  => "Sam loved you, and died with a question that never quite got asked."
+  :sam    | :open           => "Sam has been dead seven years. Most of what mattered got said."
+  :sam    | :fond or :close => "Sam died sure of you. Seven years on, you still take down two cups."
+  :okafor | :cold or :wary  => "Mrs. Okafor kept her notes. There’s a question mark in the margin."
+  :okafor | :open           => "Mrs. Okafor wrote once after the party. It was a very fair letter."
+  :okafor | :fond or :close => "Mrs. Okafor sent you her pen, and signed the note with her first name."
+  :wren   | :cold or :wary  => "Wren visits when she can, and listens politely, with her coat on."
+  :wren   | :open           => "Wren rings most Sundays, and tells you about half of it."
+  :wren   | :fond or :close => "Wren lets herself in. These days, whatever goes wrong, you hear it first."
+}
+
+test "each listener has three closing lines, and Sam's speak of someone who has died" {
+  listener = each(Listener.all)
+  lines = Standing.all.map(last => closing_line(listener, last))
+  expect lines[0] == lines[1] and lines[3] == lines[4] and Set.of(lines).size == 3
+  for line in lines {
+    expect line.starts_with(name(listener))
+    expect (line.contains("died") or line.contains("dead")) == (listener == :sam)
+  }
 }

@@ -2,9 +2,12 @@
 import fields
 import extra/data_table
 import widgets/tabs
+import ../rules/occasion { Listener, Occasion }
 import ../rules/pearl { Ring }
+import ../rules/standing
 import ../rules/story { Detail }
-import ../script/scenes
+import ../script/objections
+import ../script/standings
 import ../script/witness
 import ../script/wording
 import ../session
@@ -60,6 +63,49 @@ pub view Ending() {
       cards={false}
       class="comparison"
     />
+    // All the rings' notes share one place, so the page keeps its height under a moving pointer.
+    <div class="ring-notes">
+      for i, ring in pearl.rings key i {
+        <div class="standings" class.shown={ring == session.ring}>
+          match ring {
+            :core => {}
+            :telling(occasion) => <TellingNotes occasion={occasion}/>
+            :skin => <LastStandings/>
+          }
+        </div>
+      }
+    </div>
   </tabs.Panel>
   <button class="primary go-on" on.click={chapter.start_over()}>"Be twelve again"</button>
+}
+
+view TellingNotes(occasion: Occasion) {
+  live told = pearl.story_in(session.life, :telling(occasion))
+  live cracks = pearl.cracks_at(session.life, occasion)
+
+  <ul aria-label="Standings after this telling">
+    for listener in occasion.audience() {
+      shift = standing.shift_of(session.life, occasion, @told, listener)
+      <li><strong>{standings.label(listener, shift.to)}</strong></li>
+    }
+  </ul>
+  for admission in session.life.admissions_at(occasion) {
+    <div>{objections.owning_up(admission)}</div>
+  }
+  if not @cracks.is_empty() {
+    <div>"{@cracks.size.with_noun("crack", "cracks")}: {wording.questions(@cracks)}."</div>
+  }
+}
+
+view LastStandings() {
+  <ul aria-label="Last standings">
+    for listener in Listener.all {
+      last = standing.standing_of(session.life, listener)
+      <li>
+        <strong>{standings.label(listener, last)}</strong>
+        " "
+        <span class="closing">{standings.closing_line(listener, last)}</span>
+      </li>
+    }
+  </ul>
 }

@@ -249,3 +249,36 @@ test "whatever the mouse and keys do, every part shows the ring pointed at, or e
 
   expect tab.stored(:local, "pearl") == save
 }
+
+test "each ring gives its standings, any owning up and its cracks, in a page of one height" {
+  set_time_limit(120s)
+  var game = samples.eager_wedding()
+  game.play(:own_up(:robin, :ending))
+  game.play(:own_up(:sam, :why))
+  tab = open()
+  tab.resize(375, 553)
+  load(tab, samples.sliced(game))
+  height = tab.bounding_box(css("main")).height
+  notes = tab.texts(css("[role=tab]")).map(age => {
+    tab.click(age)
+    expect tab.bounding_box(css("main")).height == height
+    tab.texts(css(".ring-notes > * > *")).join(" ")
+  })
+
+  expect notes == [
+    "",
+    "Robin: fond",
+    "Sam: fond",
+    "Mrs. Okafor: open",
+    "Robin: close Sam: fond You owned up to Robin about the ending. "
+      + "You owned up to Sam about why it happened. 1 crack: The cake.",
+    "Wren: wary",
+    "Wren: fond",
+    "Mrs. Okafor: wary Robin: close 2 cracks: The cake, Your answer.",
+    "Sam: open Wren: close 1 crack: The cake.",
+    "Robin: close Robin still sits up past midnight with you, as if under canvas. "
+      + "Sam: open Sam has been dead seven years. Most of what mattered got said. "
+      + "Mrs. Okafor: wary Mrs. Okafor kept her notes. There’s a question mark in the margin. "
+      + "Wren: close Wren lets herself in. These days, whatever goes wrong, you hear it first.",
+  ]
+}
