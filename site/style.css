@@ -310,7 +310,7 @@ canvas.sliced { cursor: crosshair; touch-action: pan-y }
 .comparison :is(th, td) { padding-inline: 0.4rem; white-space: normal }
 .comparison tr:hover { --row-background: #282235 }
 .comparison table { table-layout: fixed; width: 100% }
-.comparison tbody tr > :nth-child(3) { color: var(--gold) }
+.comparison mark { padding: 0; background: none; color: var(--gold) }
 .ring-notes { display: grid; align-items: start; margin-top: 0.6rem }
 .ring-notes > * { grid-area: 1 / 1 }
 .ring-notes > :not(.shown) { visibility: hidden }

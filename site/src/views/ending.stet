@@ -57,12 +57,15 @@ pub view Ending() {
     }
   </tabs.Tabs>
   <tabs.Panel id="rings">
-    <data_table.Table
-      table={@table}
-      label="Her version and yours"
-      cards={false}
-      class="comparison"
-    />
+    <data_table.Table table={@table} label="Her version and yours" cards={false} class="comparison">
+      view cell(row, field) {
+        if field == "layer" and row.layer != row.yours {
+          <mark>{row.layer}</mark>
+        } else {
+          {@table.cell_text(row, field)}
+        }
+      }
+    </data_table.Table>
     // All the rings' notes share one place, so the page keeps its height under a moving pointer.
     <div class="ring-notes">
       for i, ring in pearl.rings key i {

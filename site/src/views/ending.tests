@@ -282,3 +282,17 @@ test "each ring gives its standings, any owning up and its cracks, in a page of 
       + "Wren: close Wren lets herself in. These days, whatever goes wrong, you hear it first.",
   ]
 }
+
+test "in the table, only what differs from your memory is gold" {
+  set_time_limit(120s)
+  tab = open()
+  load(tab, samples.sliced(samples.game_after(samples.eager_life)))
+  tab.click("30")
+  expect tab.texts(css("table mark")) == ["Dropped"]
+
+  load(tab, samples.sliced(samples.game_after(samples.brazen_life)))
+  for (age, gold) in [("Edie", "Me, Flung"), ("21", "Me, Flung"), ("30", "Rain"), ("You", "")] {
+    tab.click(age)
+    expect tab.texts(css("table mark")).join(", ") == gold
+  }
+}
