@@ -56,6 +56,11 @@ pub fn tell_and_go_on(tab: BrowserTab, versions: [Str]) {
   tab.click("Let the years pass")
 }
 
+// Each of a listener's objections, with the buttons beside it.
+pub fn offers_to(tab: BrowserTab, name: Str) -> List<Text> {
+  tab.texts(css("[aria-label='{name} objects'] li"))
+}
+
 pub fn standings_shown(tab: BrowserTab) -> List<Text> { tab.texts(css(".standings strong")) }
 
 // What's chosen on each occasion of a life in which every detail ends up with a different history.

@@ -1,5 +1,5 @@
 import test_tabs { BrowserTab, css }
-import ../playing { load, open, start, tell_and_go_on }
+import ../playing { load, offers_to, open, start, tell_and_go_on }
 import ../rules/game { Game }
 import ../rules/samples { both, dare, dare_and_rain, dropped, quiet, rain }
 import ../rules/story { Detail, Polish, original }
@@ -198,10 +198,6 @@ test "each of the 15 versions is quoted as it was heard, and is told again if yo
     tab.click(css(".objections button", text: "Give way"))
     expect outcry(tab).is_empty() and tab.has_text(css(".story"), words)
   }
-}
-
-fn offers_to(tab: BrowserTab, name: Str) -> List<Text> {
-  tab.texts(css("[aria-label='{name} objects'] li"))
 }
 
 test "you can own up to what you remember, if they heard it smoother, and only once" {

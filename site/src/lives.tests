@@ -1,0 +1,98 @@
+// Whole stretches of a life, in which standings, owning up and cracks all meet.
+import test_tabs { BrowserTab, css }
+import ./playing { load, offers_to, open, standings_shown, tell, tell_and_go_on }
+import ./rules/samples { dare, eager_start, game_after, rain }
+import ./rules/story { Story, original }
+
+with test_tabs
+
+fn open_after(tellings: [Story]) -> BrowserTab {
+  tab = open()
+  load(tab, game_after(tellings))
+  tab
+}
+
+fn go_on_to_the_pearl(tab: BrowserTab) {
+  while not tab.is_visible("Be twelve again") { tab.click(css(".go-on")) }
+}
+
+test "a life that changes nothing wins its listeners back, and has no cracks" {
+  set_time_limit(120s)
+  tab = open_after([original; 3])
+  tab.click("Dropped")
+  expect tab.is_disabled("Rain")
+  tell(tab, ["Flung"])
+  expect standings_shown(tab) == ["Robin: still wary", "Sam: wary to open"]
+  tab.click("Let the years pass")
+  tell_and_go_on(tab, [])
+  tell(tab, [])
+  expect standings_shown(tab) == ["Wren: wary to fond"]
+
+  go_on_to_the_pearl(tab)
+  expect standings_shown(tab) == ["Robin: open", "Sam: open", "Mrs. Okafor: wary", "Wren: close"]
+  expect tab.attribute(css("canvas"), "aria-description") == "The pearl has no cracks."
+}
+
+test "a life that sticks to its story at the wedding is held to it" {
+  set_time_limit(120s)
+  tab = open_after(eager_start)
+  tell(tab, ["Dropped"])
+  expect tab.has_text(css(".reaction"), "The whole room roars")
+  expect standings_shown(tab) == ["Robin: still fond", "Sam: fond to open"]
+  tab.click("Let the years pass")
+  for version in ["Both of us", "Me", "A dare", "Rain"] { tell_and_go_on(tab, [version]) }
+
+  go_on_to_the_pearl(tab)
+  expect standings_shown(tab) == ["Robin: open", "Sam: wary", "Mrs. Okafor: wary", "Wren: fond"]
+  tab.click("30")
+  expect standings_shown(tab) == ["Robin: fond", "Sam: open"]
+}
+
+test "those who were owned up to keep the story as it was then finished" {
+  set_time_limit(120s)
+  tab = open_after(eager_start)
+  tab.click("Tell it this way")
+  tab.click("Own up to Robin: The ending")
+  tab.click("Own up to Sam: Why")
+  tab.click("Finish the story")
+  expect standings_shown(tab) == ["Robin: still fond", "Sam: fond to close"]
+  tab.click("Let the years pass")
+  for version in ["Envy", "Howling"] {
+    expect tab.attribute(version, "aria-description")
+      == "remembered; kept by Robin, Sam, Mrs. Okafor"
+  }
+}
+
+test "on the ward, you can own up to both about one detail, and be left with another" {
+  set_time_limit(120s)
+  tab = open_after(eager_start)
+  tell(tab, ["Dropped", "Rain"])
+  expect standings_shown(tab) == ["Robin: fond to close", "Sam: fond to wary"]
+  tab.click("Let the years pass")
+  for version in ["Flung", "Dropped", "Flung"] { tell_and_go_on(tab, [version]) }
+  tab.click("Tell it this way")
+  (grass, rained) = ("You said it fell in the grass.", "You said it rained.")
+  expect offers_to(tab, "Sam") == ["{grass} Own up Give way", "{rained} Own up Give way"]
+  expect offers_to(tab, "Wren") == ["{grass} Own up Give way"]
+  tab.click("Own up to Sam: The cake")
+  expect offers_to(tab, "Sam") == ["{rained} Give way"]
+  expect offers_to(tab, "Wren") == ["{grass} Own up"]
+  tab.click("Own up to Wren: The cake")
+  tab.click("Stick to your story")
+  expect standings_shown(tab) == ["Sam: wary to cold", "Wren: open to fond"]
+
+  go_on_to_the_pearl(tab)
+  tab.click("76")
+  expect tab.is_visible("1 crack: The ending.")
+}
+
+test "you can't own up to a rougher version, or to one that you don't remember" {
+  tab = open_after([rain, dare, dare])
+  tab.click("Tell it this way")
+  expect standings_shown(tab) == ["Robin: fond to wary", "Sam: fond to close"]
+  expect offers_to(tab, "Robin")
+    == ["You said you envied her bicycle. Give way", "You said it rained. Own up Give way"]
+  tab.click("Give way to Robin: Why")
+  expect offers_to(tab, "Sam") == ["You said it was a dare. Give way"]
+  expect standings_shown(tab) == ["Robin: fond to open", "Sam: still fond"]
+}
