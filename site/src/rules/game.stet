@@ -6,6 +6,7 @@ import ./life { Admission, Life }
 import ./listeners
 import ./occasion { Listener, Occasion, age_at_picnic, age_at_visit }
 import ./pearl { Ring }
+import ./standing
 import ./story { Detail, Polish, Story }
 
 pub type Stage =
@@ -142,6 +143,20 @@ pub fn Game.play(edit self, move: Move) {
     }
   }
 
+  // Owning up is recorded just when it's allowed. No other move records one, and none undoes one.
+  claim if move is :own_up(listener, detail) and may_own_up(old self, listener, detail) {
+    @occasion() is some(occasion)
+      and @life.admissions == old @life.admissions + [Admission { occasion, listener, detail }]
+  } else {
+    @life.admissions == old @life.admissions
+  }
+
+  // It never changes the draft, nor the layers, which hold the memory and all that anyone heard.
+  claim if move is :own_up(_, _) { @stage == old @stage and @life.layers == old @life.layers }
+
+  // A standing changes only when a telling that its listener hears is finished, and as forecast.
+  claim every listener: Listener { standing.is_as_forecast(old @life, @life, listener) }
+
   // A telling is interrupted just when someone who's there last heard something else, and then only
   // once. Otherwise it's recorded, exactly as it was drafted. Nothing else is ever recorded.
   claim if move == :go_on {
@@ -175,6 +190,10 @@ pub fn Game.play(edit self, move: Move) {
     :choose(detail, polish) => @choose(detail, polish)
     :give_way(listener, detail) => @give_way(listener, detail)
     :own_up(listener, detail) => @own_up(listener, detail)
+  }
+
+  prove every listener: Listener { standing.is_as_forecast(old @life, @life, listener) } by {
+    standing.forecasts_come_true(old @life, @life, listener)
   }
 }
 
@@ -240,6 +259,15 @@ spec fn version_in_room(life: Life, listener: Listener) -> Story? {
   occasion = try Occasion.all.get(life.layers.size)
   if listener != occasion.asker and occasion.guest != listener { return none }
   listeners.last_hearing(life, listener)?.story
+}
+
+spec fn may_own_up(game: Game, listener: Listener, detail: Detail) -> Bool {
+  remembered = game.life.memory().at(detail)
+  game.stage is :challenged(draft)
+    and draft.at(detail) == remembered
+    and version_in_room(game.life, listener) is some(heard)
+    and Int(heard.at(detail)) > Int(remembered)
+    and every earlier in game.life.admissions { earlier.listener != listener }
 }
 
 spec fn is_contradicted(life: Life, draft: Story) -> Bool {

@@ -10,8 +10,8 @@ pub data Layer { told: Story, remembered: Story }
 // The teller owned up to this listener about this detail.
 pub data Admission { occasion: Occasion, key listener: Listener, detail: Detail }
 
-// There's a layer for each occasion that has passed, in order. The latest admissions may be from the
-// occasion that's under way.
+// There's a layer for each occasion that has passed, in order. The latest admissions may be from
+// the occasion that's under way.
 pub type Life { pub readonly layers: List<Layer>, pub readonly admissions: List<Admission> = [] }
   claim @layers.size <= Occasion.all.size
   claim @layers.is_empty() or @layers[0].remembered == original
@@ -31,6 +31,7 @@ pub type Life { pub readonly layers: List<Layer>, pub readonly admissions: List<
     }
   }
   // Nobody is owned up to twice.
+  // allow(slow-guard): there are four listeners, so this is decided by the fifth admission.
   claim every later in 0..@admissions.size {
     every earlier in 0..later { @admissions[earlier].listener != @admissions[later].listener }
   }
@@ -38,8 +39,8 @@ pub type Life { pub readonly layers: List<Layer>, pub readonly admissions: List<
 
 pub Life is Json
 
-// The listener was there, and had heard something smoother than what was remembered. If that telling
-// is over, it had the remembered version.
+// The listener was there, and had heard something smoother than what was remembered. If that
+// telling is over, it had the remembered version.
 spec fn is_grounded(layers: [Layer], admission: Admission) -> Bool {
   (index, detail) = (Int(admission.occasion), admission.detail)
   if not (0 < index <= layers.size) { return false }
@@ -86,6 +87,7 @@ pub fn Life.tell(edit self, told: Story) {
   require every detail in Detail.all {
     if @is_owning_up(detail) { told.at(detail) == @memory().at(detail) }
   }
+
   claim @admissions == old @admissions
   claim @layers == old @layers + [Layer { told, remembered: @memory() }]
   claim every detail: Detail {
@@ -107,7 +109,9 @@ pub fn Life.has_owned_up_to(self, listener: Listener) -> Bool {
 
 // Whether this detail has been owned up to on the occasion that's under way.
 pub fn Life.is_owning_up(self, detail: Detail) -> Bool {
-  @admissions.any(admission => Int(admission.occasion) == @layers.size and admission.detail == detail)
+  @admissions.any(
+    admission => Int(admission.occasion) == @layers.size and admission.detail == detail
+  )
 }
 
 pub fn Life.admissions_at(self, occasion: Occasion) -> List<Admission> {

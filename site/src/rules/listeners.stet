@@ -24,6 +24,11 @@ pub fn last_hearing_in(layers: [Layer], listener: Listener) -> Hearing? {
 
 // Everyone who last heard this version, wherever they are now.
 pub fn keepers(life: Life, detail: Detail, polish: Polish) -> List<Listener> {
+  claim every listener: Listener {
+    result.has(listener)
+      == (last_hearing(life, listener) is some(heard) and heard.story.at(detail) == polish)
+  }
+
   Listener.all.filter(listener => last_hearing(life, listener)?.story.at(detail) == polish)
 }
 
@@ -47,6 +52,11 @@ pub fn is_disputed(life: Life, draft: Story) -> Bool {
 
 // This listener's objections to what's told on an occasion, apart from one that was owned up to.
 pub fn unsettled(life: Life, occasion: Occasion, told: Story, listener: Listener) -> List<Detail> {
+  claim result == Detail.all.filter(detail => is_unsettled(life, occasion, told, listener, detail))
+  claim every detail: Detail {
+    result.has(detail) == is_unsettled(life, occasion, told, listener, detail)
+  }
+
   hearing = hearing_before(life, occasion, listener) else return []
   Detail.all.filter(detail => {
     hearing.story.at(detail) != told.at(detail)
@@ -56,6 +66,12 @@ pub fn unsettled(life: Life, occasion: Occasion, told: Story, listener: Listener
 
 // The details that are told over somebody's unsettled objection.
 pub fn overruled(life: Life, occasion: Occasion, told: Story) -> List<Detail> {
+  claim every detail: Detail {
+    result.has(detail)
+      == (is_unsettled(life, occasion, told, occasion.asker, detail)
+        or (occasion.guest is some(guest) and is_unsettled(life, occasion, told, guest, detail)))
+  }
+
   Detail.all.filter(detail => {
     occasion.audience().any(listener => unsettled(life, occasion, told, listener).has(detail))
   })
@@ -68,6 +84,18 @@ pub fn can_own_up(life: Life, draft: Story, listener: Listener, detail: Detail) 
     and draft.at(detail) == life.memory().at(detail)
     and Int(hearing.story.at(detail)) > Int(draft.at(detail))
     and not life.has_owned_up_to(listener)
+}
+
+pub spec fn is_unsettled(
+  life: Life,
+  occasion: Occasion,
+  told: Story,
+  listener: Listener,
+  detail: Detail,
+) -> Bool {
+  hearing_before(life, occasion, listener) is some(heard)
+    and heard.story.at(detail) != told.at(detail)
+    and not life.admissions.has(Admission { occasion, listener, detail })
 }
 
 pub proof fn nobody_starts_with_a_version(listener: Listener) {

@@ -9,14 +9,14 @@ pub type Listener = robin | sam | okafor | wren
 // The asker is whoever asks for the story, and minds one of its details. A guest hears it too, and
 // may also object.
 pub table Occasion | age: Int | asker: Listener | guest: Listener? | minds: Detail {
-  tent             | 14       | :robin          | none | :ending
-  date             | 21       | :sam            | none | :why
-  interview        | 26       | :okafor         | none | :answer
-  wedding          | 30       | :robin          | :sam | :deed
-  bedtime          | 38       | :wren           | none | :who
-  drive            | 47       | :wren           | none | :answer
-  farewell         | 63       | :okafor         | :robin | :why
-  hospital         | 76       | :sam            | :wren | :ending
+  tent             | 14       | :robin          | none             | :ending
+  date             | 21       | :sam            | none             | :why
+  interview        | 26       | :okafor         | none             | :answer
+  wedding          | 30       | :robin          | :sam             | :deed
+  bedtime          | 38       | :wren           | none             | :who
+  drive            | 47       | :wren           | none             | :answer
+  farewell         | 63       | :okafor         | :robin           | :why
+  hospital         | 76       | :sam            | :wren            | :ending
 }
 
 pub fn Occasion.is_heard_by(self, listener: Listener) -> Bool {

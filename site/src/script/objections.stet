@@ -44,7 +44,8 @@ pub table correction(detail: Detail, heard: Polish) -> Str {
   :ending | :polished => "You said everybody laughed."
 }
 
-// What a listener says when you own up. It has to suit any detail, and any occasion that they're at.
+// What a listener says when you own up. It has to suit any detail, and any occasion that they're
+// at.
 pub table answer_to_owning_up(listener: Listener) -> Str {
   :robin  => "You rotten liar. I’ve been telling it your way for years. Go on, then."
   :sam    => "Oh, love. You didn’t have to tidy it up for me."
