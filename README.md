@@ -15,8 +15,8 @@ one has only been tried in Chromium.
 ## How to play
 
 The story has five details, each with three versions. Choose a version of each, watch the picnic and
-your listener's face change, and tell it. If someone interrupts, give way or stick to your story.
-Gold words in the caption differ from your memory, and a note says so whenever there are any.
+your listener's face change, and tell it. If someone interrupts, give way, own up or stick to your
+story. Gold words in the caption differ from your memory, and a note says so whenever there are any.
 There's no score. The game is saved in your browser as you go.
 
 At the end, each of the pearl's rings shows a telling again. Click or tap one, or choose its age, to
@@ -39,8 +39,9 @@ one who's there moves by the sum of these, stopping at cold or close:
   counted two or more doesn't smile.
 
 If anyone in the room is wary or cold, you have one stretch instead of two. While you choose, each
-version names everyone who keeps it. You see each listener's standing and next hearing, what finishing
-an interrupted telling would do, and afterward what it did and why.
+version has the initial of everyone who keeps it, and a screen reader gets their names. You see each
+listener's standing and next hearing, what finishing an interrupted telling would do, and afterward
+what it did and why.
 
 ### Owning up
 
@@ -73,9 +74,19 @@ These are about the code in site/src/rules:
 - **No move rewrites an earlier telling,** and the one that's recorded is the draft, exactly.
 - **Each draft starts as your memory, and a choice changes that one detail.** You can always choose
   what you remember, or what you said last time. You can also stretch a detail one step smoother
-  than your memory, just when that leaves at most two stretches. Any other choice does nothing.
+  than your memory, just when that leaves at most two stretches, or one if anyone in the room is wary
+  or cold. Any other choice does nothing.
 - **Giving way takes one detail, exactly as it was heard, from someone in the room,** and only once
-  you've been interrupted. It's the only way back to a forgotten version.
+  you've been interrupted. It does nothing to a detail that you've owned up to in that telling. It's
+  the only way back to a forgotten version.
+- **A standing changes only when a telling that its listener hears is finished,** and then exactly as
+  the rule above and the forecast say. Everyone begins open, and nobody loses a step for being told
+  just what they last heard.
+- **You can own up just when the rule above says,** during an interruption, and at most once to each
+  listener. It never changes the draft, the memory or what anyone heard, and no move undoes it.
+- **A ring's cracks are just the details that were told over an unsettled objection,** so there are
+  none if you've always told it the same way.
+- **A version's keepers are just those who last heard it.**
 - **A press on a ring holds it and shows it at once.** Pointing, or a press beside the pearl, never
   changes which is held. You see the ring that you point at, and off the pearl the held one.
 - **No move panics.**
@@ -93,7 +104,8 @@ These are about the whole page, and rest on Stet's experimental model of pages:
 - They end at values: which story to show, who objects to what, and what each ring holds. Turning
   those into words and pixels is only tested, and so is which move each button makes. So are
   finding the ring under the pointer, telling a press from pointing, and that an age only holds its ring.
-- They take the table of who's at each occasion as given. A test has its own copy.
+- They take as given the tables of who's at each occasion, and of which reactions are warm or pained.
+  Tests have their own copies.
 - That `save_over` writes only if the save is still the one that the player saw is only tested. A
   browser has no lock on it, so of two tabs' moves within a few milliseconds, one may be lost.
 
@@ -101,27 +113,31 @@ These are about the whole page, and rest on Stet's experimental model of pages:
 
 A save is refused if its memories aren't just those that its tellings would leave, if its stage
 doesn't fit the number of tellings, or if its draft has a version that's out of reach. A draft that
-hasn't been interrupted is also held to two stretches. A save that was edited by hand is checked no
-further. So past tellings aren't checked against what was on offer, and an interrupted draft may have
-any number of stretches.
+hasn't been interrupted is also held to the stretches that its room allows, and each owning up has to
+be one that the rules allow. A save that was edited by hand is checked no further. So past tellings
+aren't checked against what was on offer, and an interrupted draft may have any number of stretches.
 
 A save from before there were standings opens with those that its tellings give, and nothing owned up
-to. If its uninterrupted draft now has a stretch too many, that draft starts again from memory. A save
-with an owning up that the rules forbid is refused.
+to. If its uninterrupted draft now has a stretch too many, that draft starts again from memory. That
+is only tested. After the next move, the older page can't read the save.
 
 The page says when it can't read a save, and leaves it alone until you agree to begin a new life.
 
 ### Only tested
 
 - **The words:** all 15 "You said…" lines, all 15 of Edie's replies and her three farewells, and all
-  22 reactions that can be reached. Each asker reacts to one detail.
+  22 reactions that can be reached. Each asker reacts to one detail. Also the four answers to owning
+  up, each next hearing, and the reasons for a standing through one life. Four of the 12 closing lines
+  are read back. That none contradicts a reaction was only checked by reading them.
+- **Whole lives:** random ones are compared with a plain model of standing and owning up.
 - **The controls:** who objects to what on each of the four occasions where anyone can, what's on
   offer, how much the memory stings, and the final table for every ring.
 - **The picnic:** all 243 stories are read back from the canvas, by a landmark or two for each
   version, with the animation held still. So are some drafts, each of Edie's corrections, and both
   picnics above each ring of one pearl.
-- **The rest of the canvas:** that pearl's core, rings and beads, and each occasion's wall and
-  listeners. The pearl's key has type of at least 12 pixels, by the width of one word in five windows.
+- **The rest of the canvas:** the core, rings, beads and cracks of three pearls, each occasion's wall
+  and listeners, and who is given a smile after the wedding. The pearl's key has type of at least 12
+  pixels, by the width of one word in five windows.
 - **Looking at the pearl:** through 180 random steps of the mouse and keys, the picture's outline,
   the caption, the marked age and the table show the same ring. Taps and slides have their own test.
 - Every one of the 243 stories can become your memory within a life.
@@ -141,9 +157,13 @@ checked by eye.
 - "Twice running" means on two occasions in a row, whoever is listening, and goes detail by detail.
 - On the ward only Wren is said to keep the story, whatever was told. The pearl names Sam too.
 - Edie's visit isn't a ninth telling, and doesn't change your memory.
-- Giving way isn't a stretch of your own, so it may take a telling past two.
+- Giving way isn't a stretch of your own, so it may take a telling past the number allowed.
+- If Sam counted two or more differences on the ward, the reaction to Laughter leaves out the word
+  "smiling". It's still warm.
+- Once you've owned up in a telling, you don't say "That's how it was", even if you also gave way.
 - A killed browser may lose the last minute of play.
-- Giving way and starting over count as going on, so they bring the top of the chapter into view.
+- Giving way, owning up and starting over count as going on, so they bring the top of the chapter into
+  view. The newest answer to an owning up comes first.
 - Only the mouse's main button holds a ring. A finger that lands on the pearl slides over its rings,
   and one that lands beside it can scroll the page.
 - When the ring changes, the pearl's outline and all the words change at once, and the small picnic
