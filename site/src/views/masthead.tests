@@ -24,6 +24,7 @@ test "starting over works at every stage, and saves a new life" with test_tabs {
     tab.click("Go back to the picnic")
     wait(2s)
     expect tab.texts(css("h2")) == ["The grit"]
-    expect tab.stored(:local, "pearl") == `{"stet_version":2,"life":{"layers":[]},"stage":"picnic"}`
+    expect tab.stored(:local, "pearl")
+      == `{"stet_version":2,"life":{"layers":[],"admissions":[]},"stage":"picnic"}`
   }
 }
