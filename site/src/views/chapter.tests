@@ -1,6 +1,6 @@
 import json
-import test_tabs { css }
-import ../playing { buttons, double_tap, load, open }
+import test_tabs { BoundingBox, BrowserTab, css }
+import ../playing { buttons, load, open }
 import ../rules/samples { every_screen, game_after, rain }
 
 with test_tabs
@@ -24,6 +24,17 @@ test "on every button of every screen, a double click does just what a click doe
   }
 }
 
+// Taps twice on one spot, which is on the button both now and once it has moved to `next`.
+fn double_tap(tab: BrowserTab, next: BoundingBox) {
+  first = tab.bounding_box(css(".go-on"))
+  expect first.overlaps(next)
+  y = (first.y + next.y + first.height) / 2.0
+  for box in [first, next] {
+    tab.finger_down(css(".go-on"), 50.0, y - box.y)
+    tab.finger_up()
+  }
+}
+
 test "a double click or tap that brings a tab up to date doesn't go on as well" {
   set_time_limit(120s)
   (behind, ahead) = each(
@@ -32,9 +43,11 @@ test "a double click or tap that brings a tab up to date doesn't go on as well" 
   )
 
   tab = open()
+  load(tab, ahead)
+  next = tab.bounding_box(css(".go-on"))
   load(tab, behind)
   tab.store(:local, "pearl", json.encode(ahead), is_heard: false)
-  if each(false, true) { double_tap(tab, css(".go-on")) } else { tab.double_click(css(".go-on")) }
+  if each(false, true) { double_tap(tab, next) } else { tab.double_click(css(".go-on")) }
   expect tab.texts(css("hgroup p")) == ["Age {ahead.age()}"]
   expect tab.stored(:local, "pearl") == json.encode(ahead)
 }
