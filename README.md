@@ -28,6 +28,19 @@ of its words. Between Edie's replies, the title may be out of view. The picture 
 while you choose. That holds from 320 by 568 upright, from 667 by 375 sideways, and at 375 by 553. In
 a narrow or a short window the caption follows the chapter, or the prologue's first paragraph.
 
+### As they heard it
+
+While you choose, each listener in the room who has heard the story before has a button, such as "As
+Robin heard it", with the asker's first. A press chooses the version that they last heard, in place of
+your draft, and doesn't tell it. The button shows as pressed just while the draft is exactly their
+version. A press doesn't scroll the page or move the focus, and at 1280 by 800 "Tell it this way" is
+in view too.
+
+A press goes no further than you could by hand. A detail of theirs that's forgotten or too far is set
+to what you remember, and so is each stretch past the number allowed, counting from the top row. Such
+a button says that it leaves something out, and never shows as pressed. You can still give way on the
+rest once they interrupt.
+
 ### Standing
 
 Each listener is cold, wary, open, fond or close, and begins open. When a telling is finished, each
@@ -47,7 +60,8 @@ what it did and why.
 
 You can own up to an objection if the draft has what you remember, the listener heard something
 smoother, and you've never owned up to them. That settles it for that listener alone. It counts as
-going on, and for the rest of that telling you can give way to nobody on that detail.
+going on, and for the rest of that telling you can give way to nobody on that detail. Just while an
+"Own up" is on offer, a line warns that it's once to each person, and can't be taken back.
 
 On the pearl, a crack marks each detail that was told over an unsettled objection. Each telling's ring
 gives its cracks, its listeners' standings and any owning up. "You" gives everyone's last standing and
