@@ -78,6 +78,17 @@ pub fn can_compose(life: Life, draft: Story, stretches: Int) -> Bool {
     )
 }
 
+// As much of a story as the teller could choose, from the top down. The rest is as remembered.
+pub fn within_reach(life: Life, wanted: Story) -> Story {
+  var draft = life.memory()
+  for detail in Detail.all {
+    polish = wanted.at(detail)
+    if can_choose(life, draft, detail, polish) { draft = draft.changed(detail, polish) }
+  }
+
+  draft
+}
+
 // How much a memory hurts, which is a point for each step of polish that it lacks.
 pub fn sting(memory: Story) -> Int {
   Detail.all.sum(detail => Int(Polish.polished) - Int(memory.at(detail)))

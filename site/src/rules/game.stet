@@ -21,6 +21,7 @@ pub type Stage =
 pub type Move =
   | go_on
   | choose(Detail, Polish)
+  | choose_as_heard(Listener)
   | give_way(Listener, Detail)
   | own_up(Listener, Detail)
 
@@ -188,6 +189,7 @@ pub fn Game.play(edit self, move: Move) {
   match move {
     :go_on => @go_on()
     :choose(detail, polish) => @choose(detail, polish)
+    :choose_as_heard(listener) => @choose_as_heard(listener)
     :give_way(listener, detail) => @give_way(listener, detail)
     :own_up(listener, detail) => @own_up(listener, detail)
   }
@@ -217,6 +219,12 @@ fn Game.choose(edit self, detail: Detail, polish: Polish) {
   if feel.can_choose(@life, draft, detail, polish) {
     @stage = :composing(draft.changed(detail, polish))
   }
+}
+
+fn Game.choose_as_heard(edit self, listener: Listener) {
+  if @stage is not :composing(_) or @occasion()?.is_heard_by(listener) != true { return }
+  heard = listeners.last_hearing(@life, listener) else return
+  @stage = :composing(feel.within_reach(@life, heard.story))
 }
 
 // Takes a listener's word for a detail. It's the only way back to a version that's been forgotten.

@@ -29,6 +29,35 @@ test "you can't give way to someone who's absent, or before they object" {
   expect after([original, dare, dare], [:give_way(:robin, :why)]).stage == :composing(dare)
 }
 
+test "choosing as someone heard it replaces the whole draft, and nothing else" {
+  moves = [Move.choose(:who, :smoothed), :choose(:deed, :smoothed), :choose_as_heard(:sam)]
+  expect after(samples.eager_start, moves)
+    == Game { life: life_of(samples.eager_start), stage: :composing(dare) }
+}
+
+test "that does nothing for someone who's absent or new to it, or once you're interrupted" {
+  (start, chosen) = (samples.eager_start, Move.choose(:deed, :smoothed))
+  expect after(start, [chosen, :choose_as_heard(:okafor)]) == after(start, [chosen])
+  expect after([dare], [chosen, :choose_as_heard(:sam)]) == after([dare], [chosen])
+  expect after(start, [:go_on, :choose_as_heard(:sam)]) == after(start, [:go_on])
+}
+
+test "it leaves out a forgotten version, and takes the rest" {
+  moves = [Move.choose(:why, :polished), :choose_as_heard(:robin)]
+  expect after([samples.rain, dare, dare], moves).stage == :composing(dare_and_rain)
+}
+
+test "it leaves out a stretch too many, but what was told last time isn't one" {
+  press = [Move.choose_as_heard(:robin)]
+  expect after([dare_and_rain, original, original], press).stage == :composing(dare)
+  expect after([dare_and_rain, original, dare], press).stage == :composing(dare_and_rain)
+}
+
+test "it leaves out a version that's too far, now that the truth is remembered again" {
+  tellings = [dare, dare, wasps, original, original, original]
+  expect after(tellings, [:choose_as_heard(:okafor)]).stage == :composing(original)
+}
+
 test "the witness comes after the eighth telling, and goes through every detail" {
   var game = after([original; 8], [])
   expect game.stage == :arrival

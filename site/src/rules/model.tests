@@ -1,4 +1,5 @@
-// A plain model of standing and owning up. It keeps running totals, where the game looks back.
+// A plain model of standing, owning up and choosing as someone heard it. It keeps running totals,
+// where the game looks back.
 import json
 import random
 import ./feel
@@ -39,6 +40,22 @@ fn Person.hear(edit self, told: Story, reaction: Int) {
   @settled = none
 }
 
+// The draft after a press on this person's button.
+fn Person.as_heard(self, game: Game, stretches: Int) -> Story {
+  heard = @heard else return game.telling()
+  var draft = game.life.memory(), left = stretches
+  for detail in heard.differences(game.life.memory()) {
+    if game.life.last_told()?.at(detail) != heard.at(detail) {
+      if left == 0 or Int(heard.at(detail)) != Int(draft.at(detail)) + 1 { continue }
+      left -= 1
+    }
+
+    draft = draft.changed(detail, heard.at(detail))
+  }
+
+  draft
+}
+
 // Gives way and owns up at random, whether or not that's allowed, and returns what's then told.
 fn argue(edit game: Game, edit people: List<Person>, edit rng: random.Rng) -> Story {
   :challenged(first) = game.stage else return game.telling()
@@ -72,10 +89,21 @@ test "random lives have the model's stretches, tellings, cracks and standings, a
   for occasion in Occasion.all {
     game.play(:go_on)
     room = occasion.audience().map(listener => Int(listener))
-    expect feel.stretches_allowed(game.life)
-      == if room.any(i => people[i].standing < 2) { 1 } else { 2 }
+    stretches = if room.any(i => people[i].standing < 2) { 1 } else { 2 }
+    expect feel.stretches_allowed(game.life) == stretches
     for _ in 0..6 {
       game.play(:choose(Detail.all[rng.below(5)], Polish.all[rng.below(3)]))
+    }
+
+    for i, person in people {
+      draft = if room.has(i) { person.as_heard(game, stretches) } else { game.telling() }
+      var pressed = copy game
+      for _ in 0..2 {
+        pressed.play(:choose_as_heard(Listener.all[i]))
+        expect pressed.stage == :composing(draft) and pressed.life == game.life
+      }
+
+      expect json.try_decode<Game>(json.encode(pressed)) == pressed
     }
 
     game.play(:go_on)
