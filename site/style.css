@@ -183,7 +183,7 @@ blockquote p { margin: 0; font: italic 1.2rem / 1.3 var(--serif) }
 
 .hint { grid-column: 2 / -1; font: italic 1rem / 1.3 var(--serif); color: var(--rose) }
 
-.version {
+.version, .as-heard button {
   position: relative;
   display: flex;
   flex-direction: column;
@@ -200,10 +200,10 @@ blockquote p { margin: 0; font: italic 1.2rem / 1.3 var(--serif) }
   white-space: normal;
 }
 
-.version small { font: 0.68rem var(--font-sans); color: inherit; opacity: 0.75 }
+:is(.version, .as-heard) small { font: 0.68rem var(--font-sans); color: inherit; opacity: 0.75 }
 .version.stretch { border-style: dashed }
 .version.rehearsed { border-color: var(--gold); color: var(--gold) }
-.version:enabled:hover { border-color: var(--paper) }
+.version:enabled:hover, .as-heard button:hover { border-color: var(--paper) }
 .version:disabled { border-color: #3a334880; opacity: 1 }
 .version:disabled > span { opacity: 0.5 }
 .version:disabled > small { opacity: 0.38 }
@@ -243,6 +243,22 @@ blockquote p { margin: 0; font: italic 1.2rem / 1.3 var(--serif) }
 .initial.okafor { background: #ec9dbd }
 .initial.wren { background: #c9adea }
 .keepers-key { display: flex; flex-wrap: wrap; gap: 0.25rem 0.6rem }
+
+/* Choosing all of a listener's version */
+
+.as-heard { display: grid; grid-template-columns: repeat(2, minmax(0, 1fr)); gap: 0.35rem }
+.as-heard button { min-height: 2.5rem; padding: 0.15rem 0.3rem }
+
+.as-heard button[aria-pressed="true"] {
+  border-color: transparent;
+  background: var(--paper);
+  color: var(--night);
+}
+
+/* On a laptop their row comes out of the gaps, so that "Tell it this way" stays in view. */
+@media (width >= 56rem) and (height >= 37rem) {
+  .chapter:has(.as-heard) { gap: clamp(0.5rem, 8dvh - 3.5rem, 1.3rem) }
+}
 
 /* Being contradicted */
 
@@ -366,7 +382,7 @@ canvas.sliced { cursor: crosshair; touch-action: pan-y }
 
   .story { font-size: 1rem }
   .detail { grid-template-columns: 3.6rem repeat(3, minmax(0, 1fr)) }
-  .version { font-size: 0.92rem }
+  .version, .as-heard button { font-size: 0.92rem }
 }
 
 /* Sideways, the picture stays beside the words. */

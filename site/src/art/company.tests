@@ -36,3 +36,11 @@ test "after a warm telling, whoever counted two differences doesn't smile" {
   game.play(:go_on)
   expect at_occasion(game, :wedding)[..2].map(it => it.face.smile > 0.0) == [to_robin, to_sam]
 }
+
+test "the faces follow a draft that's chosen as someone heard it" {
+  var game = game_after([samples.dropped, original, original])
+  for (listener, is_warm) in [(Listener.robin, true), (Listener.sam, false)] {
+    game.play(:choose_as_heard(listener))
+    expect at_occasion(game, :wedding).all(it => (it.face.smile > 0.0) == is_warm)
+  }
+}

@@ -8,6 +8,7 @@ import ../script/scenes
 import ../script/standings
 import ../script/wording
 import ../session
+import ./as_heard { AsHeard }
 import ./audience { Audience }
 import ./chapter { GoOn, Heading, Speech }
 
@@ -65,6 +66,7 @@ pub view Composer(occasion: Occasion, draft: Story) {
       }
     </p>
   }
+  <AsHeard occasion={occasion} draft={draft}/>
   <Audience occasion={occasion}/>
   if standings.cause_of_one_stretch(session.life) is some(cause) { <p class="doubt">{cause}</p> }
   <footer>

@@ -2,7 +2,7 @@
 import test_tabs { BoundingBox, BrowserTab, css, open_blank_tab, wait }
 import ../playing { buttons, load, open }
 import ../rules/samples { every_screen, game_after, polished_toward, rain }
-import ../rules/story { Story }
+import ../rules/story { Story, original }
 
 with test_tabs
 
@@ -180,4 +180,43 @@ test "on a phone, an answer to owning up is in view" {
   screen.go_on("Own up to Robin: The ending")
   screen.go_on("Own up to Sam: Why")
   expect tab.texts(css(words))[0].starts_with("“Oh, love.")
+}
+
+test "in any window, choosing as someone heard it moves neither the page nor the focus" {
+  set_time_limit(120s)
+  screen = open_at(each(windows))
+  tab = screen.tab
+  fixtures = css("canvas, #chapter, .as-heard button, .go-on")
+
+  // Robin's version takes all of the nerve and has gold words, and Sam's does neither.
+  load(tab, game_after([rain, original, original]))
+  for distance in [-2000.0, 2000.0] {
+    for button in ["As Robin heard it", "As Sam heard it"] {
+      tab.focus(button)
+      tab.scroll_by(css("canvas"), 0.0, distance)
+      before = tab.bounding_boxes(fixtures)
+      tab.press("enter")
+      expect tab.attribute(button, "aria-pressed") == "true" and tab.is_focused(button)
+      expect tab.bounding_boxes(fixtures) == before
+      screen.expect_picture()
+    }
+  }
+}
+
+test "at 1280 by 800, a listener's button and the one that tells it are in view together" {
+  set_time_limit(120s)
+  screen = open_at((1280, 800))
+  tab = screen.tab
+
+  // These have the longest lines about being doubted, and about what a button leaves out.
+  lives = [samples.brazen_life, [samples.dare_and_rain] + List.filled(6, samples.both)]
+  for tellings in lives {
+    for count in [3, 5, 6, 7] {
+      load(tab, game_after(tellings[..count]))
+      for nth in 1..=tab.count(css(".as-heard button")) {
+        tab.click(css(".as-heard > :nth-child({nth})"))
+        for box in tab.bounding_boxes(css("h1, .as-heard, .go-on")) { expect screen.holds(box) }
+      }
+    }
+  }
 }
