@@ -12,6 +12,9 @@ import ./chapter { GoOn, Heading, Speech }
 pub view Challenge(occasion: Occasion, draft: Story) {
   live admissions = session.life.admissions_at(occasion)
   live unsettled = listeners.overruled(session.life, occasion, draft)
+  live can_own_up = occasion.audience().any(listener => {
+    Detail.all.any(detail => listeners.can_own_up(session.life, draft, listener, detail))
+  })
 
   <Heading title={scenes.scene(occasion).title}/>
   <p class="aside">{scenes.scene(occasion).hint}</p>
@@ -26,6 +29,9 @@ pub view Challenge(occasion: Occasion, draft: Story) {
   }
   for listener in occasion.audience() {
     <Objections occasion={occasion} listener={listener} draft={draft}/>
+  }
+  if @can_own_up {
+    <p class="aside">"You can own up only once to each person, and can’t take it back."</p>
   }
   if @unsettled.is_empty() and @admissions.is_empty() {
     <p>"“Yes, of course,” you say. “That’s how it was.” Nobody has anything to add."</p>

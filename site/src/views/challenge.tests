@@ -246,3 +246,34 @@ test "owning up to one listener leaves the other's objection, with no way to giv
   expect offers_to(tab, "Sam") == ["You said it fell in the grass. Own up"]
   expect tab.is_visible("Stick to your story") and not tab.has_text(css(".chapter"), "Or give way")
 }
+
+const once_only = "You can own up only once to each person, and can’t take it back."
+
+test "the warning about owning up goes with the last chance to" {
+  tab = tell_after(samples.eager_start, ["As Robin heard it"])
+  expect tab.is_visible(once_only)
+  tab.click("Own up to Sam: Why")
+  expect not tab.is_visible(once_only) and objections_of(tab, "Sam") == ["You said you howled."]
+}
+
+test "that warning is shown once, and just while there's an offer to own up" {
+  set_time_limit(120s)
+  tab = open()
+  for game in samples.every_screen() {
+    load(tab, game)
+    expect tab.is_visible(once_only) == (game == samples.eager_wedding())
+  }
+
+  load(tab, samples.eager_wedding())
+  for (button, offers) in [
+    ("Give way to Robin: The cake", 2),
+    ("Give way to Sam: Why", 1),
+    ("Give way to Robin: The ending", 0),
+    ("Give way to Robin: Why", 1),
+    ("Stick to your story", 0),
+  ] {
+    tab.click(button)
+    expect tab.count(css("button", text: "Own up")) == offers
+    expect tab.count(css("p", text: once_only)) == min(offers, 1)
+  }
+}
