@@ -80,8 +80,17 @@ pub fn can_compose(life: Life, draft: Story, stretches: Int) -> Bool {
 
 // As much of a story as the teller could choose, from the top down. The rest is as remembered.
 pub fn within_reach(life: Life, wanted: Story) -> Story {
+  // It never goes further than choosing by hand could, and leaves nothing out unless it has to.
+  claim can_compose(life, result, stretches_allowed(life))
+  claim (result == wanted) == can_compose(life, wanted, stretches_allowed(life))
+  claim every detail: Detail { result.at(detail) == reached(life, wanted, detail) }
+
   var draft = life.memory()
-  for detail in Detail.all {
+  for index, detail in Detail.all {
+    invariant every it: Detail {
+      draft.at(it) == if Int(it) < index { reached(life, wanted, it) } else { life.memory().at(it) }
+    }
+
     polish = wanted.at(detail)
     if can_choose(life, draft, detail, polish) { draft = draft.changed(detail, polish) }
   }
@@ -105,4 +114,13 @@ spec fn is_stretch(life: Life, detail: Detail, polish: Polish) -> Bool {
 
 spec fn stretches_in(life: Life, draft: Story) -> Int {
   Detail.all.count(detail => is_stretch(life, detail, draft.at(detail)))
+}
+
+// The wanted version if it's familiar or is one of the first stretches, or else the remembered one.
+spec fn reached(life: Life, wanted: Story, detail: Detail) -> Polish {
+  polish = wanted.at(detail)
+  above = Detail.all.count(it => Int(it) < Int(detail) and is_stretch(life, it, wanted.at(it)))
+  is_taken = is_familiar(life, detail, polish)
+    or (is_stretch(life, detail, polish) and above < stretches_allowed(life))
+  if is_taken { polish } else { life.memory().at(detail) }
 }

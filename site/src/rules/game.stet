@@ -132,6 +132,17 @@ pub fn Game.play(edit self, move: Move) {
     }
   }
 
+  // Choosing as someone in the room heard it replaces the draft with all of their version that's
+  // in reach. It never changes the life, which holds the memory, the standings and what was heard.
+  claim if move is :choose_as_heard(listener) {
+    @life == old @life
+      and if old @stage is :composing(_) and version_in_room(old @life, listener) is some(heard) {
+        @stage == :composing(feel.within_reach(old @life, heard))
+      } else {
+        @stage == old @stage
+      }
+  }
+
   // Giving way takes one detail, exactly as it was heard, from someone in the room, unless it has
   // been owned up to.
   claim if move is :give_way(listener, detail) {
@@ -240,6 +251,29 @@ fn Game.own_up(edit self, listener: Listener, detail: Detail) {
   if listeners.can_own_up(@life, draft, listener, detail) {
     @life.own_up(Admission { occasion, listener, detail })
   }
+}
+
+pub proof fn choosing_as_heard_again_does_no_more(game: Game, listener: Listener) {
+  claim after_move(after_move(game, :choose_as_heard(listener)), :choose_as_heard(listener))
+    == after_move(game, :choose_as_heard(listener))
+}
+
+// A press never hands back what's been forgotten, or puts words in your mouth that are neither that
+// listener's nor your own memory's.
+pub proof fn choosing_as_heard_invents_nothing(game: Game, listener: Listener, detail: Detail) {
+  require game.stage is :composing(_)
+
+  spec chosen = after_move(game, :choose_as_heard(listener)).telling().at(detail)
+  claim feel.feel_of(game.life, detail, chosen) is not :forgotten | :too_far
+  claim if version_in_room(game.life, listener) is some(heard) {
+    chosen == heard.at(detail) or chosen == game.life.memory().at(detail)
+  }
+}
+
+spec fn after_move(game: Game, move: Move) -> Game {
+  var next = game
+  next.play(move)
+  next
 }
 
 spec fn fits_the_years(life: Life, stage: Stage) -> Bool {
