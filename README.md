@@ -12,6 +12,12 @@ one has only been tried in Chromium.
     stet test           # runs the tests, and needs Chromium
     stet release        # writes the site to site/dist
 
+## An open question
+
+What should "As Robin heard it" do when you couldn't choose all of Robin's version by hand, because
+some is forgotten or it takes too many stretches? For now those older rules win, and the button
+chooses the rest, as [below](#as-they-heard-it). If it chose everything, it would be a way around both.
+
 ## How to play
 
 The story has five details, each with three versions. Choose a version of each, watch the picnic and
@@ -90,6 +96,12 @@ These are about the code in site/src/rules:
   what you remember, or what you said last time. You can also stretch a detail one step smoother
   than your memory, just when that leaves at most two stretches, or one if anyone in the room is wary
   or cold. Any other choice does nothing.
+- **Choosing as someone heard it gives exactly their latest version, whenever you could have chosen
+  that by hand.** Otherwise it leaves out just what's said above, so it never brings back a forgotten
+  version or adds a stretch too many. It does nothing unless you're choosing, and they're in the room
+  and have heard it.
+- **That move changes only the draft,** and never your memory, a standing or what anyone heard. Making
+  it twice running does no more than making it once.
 - **Giving way takes one detail, exactly as it was heard, from someone in the room,** and only once
   you've been interrupted. It does nothing to a detail that you've owned up to in that telling. It's
   the only way back to a forgotten version.
@@ -143,7 +155,12 @@ The page says when it can't read a save, and leaves it alone until you agree to 
   22 reactions that can be reached. Each asker reacts to one detail. Also the four answers to owning
   up, each next hearing, and the reasons for a standing through one life. Four of the 12 closing lines
   are read back. That none contradicts a reaction was only checked by reading them.
-- **Whole lives:** random ones are compared with a plain model of standing and owning up.
+- **Whole lives:** random ones are compared with a plain model of standing, owning up and choosing as
+  someone heard it.
+- **The "As … heard it" buttons:** who has one and in what order, when each shows as pressed, and what
+  it says it leaves out. That a press moves neither the page nor the focus is tried in 13 sizes of
+  window, and that "Tell it this way" is in view at 1280 by 800 on each of the four occasions.
+- **The warning about owning up** is shown just while an "Own up" is.
 - **The controls:** who objects to what on each of the four occasions where anyone can, what's on
   offer, how much the memory stings, and the final table for every ring.
 - **The picnic:** all 243 stories are read back from the canvas, by a landmark or two for each
@@ -182,8 +199,9 @@ checked by eye.
   and one that lands beside it can scroll the page.
 - When the ring changes, the pearl's outline and all the words change at once, and the small picnic
   above it takes under a second to fade across.
-- If a tab has missed another's moves, its next press only brings it up to date. A yes to starting
-  over does nothing if another tab has changed the game since the question was asked.
+- If a tab has missed another's moves, its next press only brings it up to date, so there it's the
+  second press of a listener's button that counts. A yes to starting over does nothing if another
+  tab has changed the game since the question was asked.
 
 ## The code
 
