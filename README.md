@@ -83,57 +83,62 @@ These are about the code in site/src/rules:
   That goes for getting the truth back, too.
 - **Listeners keep exactly the version that they last heard.** A telling changes nothing for someone
   who wasn't there.
-- **A listener objects to the details that differ from their version, and to no others.** You're
-  interrupted just when someone who's there last heard something else, so never if you've always
-  told it the same way.
+- **A listener objects to the details that differ from their version, and to no others.** The part
+  that's proved is that you're interrupted just when someone who's there last heard something else,
+  so never if you've always told it the same way. Which objections are then listed is only partly
+  proved, as [below](#where-the-proofs-stop).
 - **The original afternoon stays intact.** It's the core of the pearl, and it's where Edie's
   corrections end, whatever was told. She puts back all five details, one at a time, before the
   pearl is sliced.
-- **The pearl has all eight tellings, in order,** between her version and your memory. The details
-  that count as replaced in each are just those where the memory changed.
+- **The pearl has all eight tellings, in order,** between her version and your memory. A ring has a bead
+  on a detail just when that telling changed your memory of it.
 - **No move rewrites an earlier telling,** and the one that's recorded is the draft, exactly.
 - **Each draft starts as your memory, and a choice changes that one detail.** You can always choose
   what you remember, or what you said last time. You can also stretch a detail one step smoother
   than your memory, just when that leaves at most two stretches, or one if anyone in the room is wary
   or cold. Any other choice does nothing.
-- **Choosing as someone heard it gives exactly their latest version, whenever you could have chosen
-  that by hand.** Otherwise it leaves out just what's said above, so it never brings back a forgotten
-  version or adds a stretch too many. It does nothing unless you're choosing, and they're in the room
-  and have heard it.
-- **That move changes only the draft,** and never your memory, a standing or what anyone heard. Making
-  it twice running does no more than making it once.
+- **"As Robin heard it" chooses exactly Robin's latest version, whenever you could have chosen that by
+  hand,** and so for each listener. Otherwise it takes [as much as you could](#as-they-heard-it), and
+  never a forgotten version or a stretch too many. It does nothing unless you're choosing, and they're
+  in the room and have heard it.
+- **"As Robin heard it" changes only the draft,** and never your memory, a standing or what anyone
+  heard. Pressing it twice running does no more than pressing it once.
 - **Giving way takes one detail, exactly as it was heard, from someone in the room,** and only once
   you've been interrupted. It does nothing to a detail that you've owned up to in that telling. It's
   the only way back to a forgotten version.
 - **A standing changes only when a telling that its listener hears is finished,** and then exactly as
-  the rule above and the forecast say. Everyone begins open, and nobody loses a step for being told
-  just what they last heard.
-- **You can own up just when the rule above says,** during an interruption, and at most once to each
-  listener. It never changes the draft, the memory or what anyone heard, and no move undoes it.
+  [its rule](#standing) and the forecast say. Everyone begins open, and nobody loses a step for being
+  told just what they last heard. What you're shown of a finished telling is only tested: the
+  standings just after it and on its ring, the reasons for them, and who smiles.
+- **You can own up just when [its rule](#owning-up) says,** during an interruption, and at most once to
+  each listener. It never changes the draft, the memory or what anyone heard, and no move undoes it.
 - **A ring's cracks are just the details that were told over an unsettled objection,** so there are
   none if you've always told it the same way.
-- **A version's keepers are just those who last heard it.**
+- **The initials on a version are just those of the listeners who last heard it.**
 - **A press on a ring holds it and shows it at once.** Pointing, or a press beside the pearl, never
   changes which is held. You see the ring that you point at, and off the pearl the held one.
-- **No move panics.**
+- **No move stops with an error.**
 
 These are about the whole page, and rest on Stet's experimental model of pages:
 
-- **Nothing starts over without a yes in a dialog,** and only that and making a move write the save.
-  Both go through one function, `save_over`.
-- **Without a yes, the game that's handed to `save_over` has every telling of the one that it's meant
-  to replace,** and it's never meant to replace a save that can't be read.
+- **Nothing starts over without a yes in a dialog.** Only starting over and making a move write the
+  save.
+- **Without that yes, the page never asks to save a game that has lost a telling,** or to replace a
+  save that it knows it can't read. The saving itself is only tested.
 - **Nothing that you do on the canvas writes the save,** and nor does holding or previewing a ring.
 
 ### Where the proofs stop
 
-- They end at values: which story to show, who objects to what, and what each ring holds. Turning
-  those into words and pixels is only tested, and so is which move each button makes. So are
-  finding the ring under the pointer, telling a press from pointing, and that an age only holds its ring.
-- They take as given the tables of who's at each occasion, and of which reactions are warm or pained.
+- They're about the game's facts, such as which story to show. Turning those into words and pixels is
+  only tested, and so is which move each button makes. So are finding the ring under the pointer,
+  telling a press from pointing, and that choosing an age does nothing but hold its ring.
+- The list of objections, the standings and the cracks all compare a telling with the version that
+  each listener brought to that occasion. That this is always the last one they'd heard is only tested.
+- The proofs take as given who's at each occasion, and which reactions are warm or pained.
   Tests have their own copies.
-- That `save_over` writes only if the save is still the one that the player saw is only tested. A
-  browser has no lock on it, so of two tabs' moves within a few milliseconds, one may be lost.
+- Saving should write just the game that was asked for, and only over the save that the player saw.
+  Both are only tested. A browser has no lock on the save, so of two tabs' moves within a few
+  milliseconds, one may be lost.
 
 ### Checked when a save is read
 
