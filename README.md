@@ -12,12 +12,6 @@ one has only been tried in Chromium.
     stet test           # runs the tests, and needs Chromium
     stet release        # writes the site to site/dist
 
-## An open question
-
-What should "As Robin heard it" do when you couldn't choose all of Robin's version by hand, because
-some is forgotten or it takes too many stretches? For now those older rules win, and the button
-chooses the rest, as [below](#as-they-heard-it). If it chose everything, it would be a way around both.
-
 ## How to play
 
 The story has five details, each with three versions. Choose a version of each, watch the picnic and
@@ -44,8 +38,8 @@ in view too.
 
 A press goes no further than you could by hand. A detail of theirs that's forgotten or too far is set
 to what you remember, and so is each stretch past the number allowed, counting from the top row. Such
-a button says that it leaves something out, and never shows as pressed. You can still give way on the
-rest once they interrupt.
+a button says that it leaves something out, and never shows as pressed. So they may still interrupt,
+and you can then give way on the rest.
 
 ### Standing
 

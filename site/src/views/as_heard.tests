@@ -152,6 +152,15 @@ test "a button that can't choose it all says so, chooses the rest, and isn't pre
   }
 }
 
+test "a forgotten version isn't brought back, even though its listener then interrupts" {
+  tab = open_after([rain, dare, dare])
+  tab.click(as_robin)
+  expect chosen(tab) == "A dare, Me, Flung, Blamed Colin, Rain" and pressed(tab).is_empty()
+  expect offered(tab)[0] == "{as_robin} except what’s forgotten"
+  tab.click("Tell it this way")
+  expect offers_to(tab, "Robin") == ["You said you envied her bicycle. Give way"]
+}
+
 test "a press in one tab is seen in another, and each replaces the other's draft" {
   set_time_limit(120s)
   (first, second) = (open_after(eager_start), open())
