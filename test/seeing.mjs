@@ -1,0 +1,91 @@
+// Reads the page back from a picture of the window. With a high-contrast theme, an element's styles
+// don't tell you what's painted.
+import { inflateSync } from "node:zlib";
+
+// WCAG's enhanced contrast for text, and its contrast for shapes.
+const readable = 7;
+const visible = 3;
+
+// Returns each pixel as 0xRRGGBB. Chromium's quick PNGs are 8-bit RGB, with each row given as its
+// difference from the one above.
+function decode(png) {
+  const width = png.readUInt32BE(16), parts = [];
+  for (let at = 8; at < png.length; at += png.readUInt32BE(at) + 12) {
+    const body = png.subarray(at + 8, at + 8 + png.readUInt32BE(at));
+    if (png.toString("latin1", at + 4, at + 8) === "IDAT") parts.push(body);
+  }
+
+  const bytes = inflateSync(Buffer.concat(parts)), stride = 1 + width * 3;
+  for (let row = 0; row < bytes.length; row += stride) {
+    if (bytes[row] !== 2) throw new Error(`Can't read a PNG with filter ${bytes[row]}`);
+    for (let at = row + 1; row > 0 && at < row + stride; at++) bytes[at] += bytes[at - stride];
+  }
+
+  return (x, y) => bytes.readUIntBE(y * stride + 1 + x * 3, 3);
+}
+
+function luminance(color) {
+  const [red, green, blue] = [16, 8, 0]
+    .map(shift => ((color >> shift) & 0xff) / 255)
+    .map(level => (level <= 0.04045 ? level / 12.92 : ((level + 0.055) / 1.055) ** 2.4));
+  return 0.2126 * red + 0.7152 * green + 0.0722 * blue;
+}
+
+function contrast(first, second) {
+  const levels = [luminance(first) + 0.05, luminance(second) + 0.05];
+  return Math.max(...levels) / Math.min(...levels);
+}
+
+function commonest(colors) {
+  return [...Map.groupBy(colors, it => it).values()].sort((a, b) => b.length - a.length)[0][0];
+}
+
+// This runs in the page.
+function findWords(selector) {
+  const words = [], walker = document.createTreeWalker(document.body, NodeFilter.SHOW_TEXT);
+  for (let node; (node = walker.nextNode()); ) {
+    const parent = node.parentElement;
+    if (!parent.closest(selector) || parent.closest(":disabled, .sr-only")) continue;
+    if (!parent.checkVisibility({ visibilityProperty: true })) continue;
+    for (const { 0: text, index } of node.data.matchAll(/[\p{L}\p{N}]+/gu)) {
+      const range = new Range();
+      range.setStart(node, index);
+      range.setEnd(node, index + text.length);
+      words.push({ text, box: range.getBoundingClientRect().toJSON() });
+    }
+  }
+
+  return words;
+}
+
+export async function look(tab) {
+  const scale = await tab.run(() => devicePixelRatio);
+  const { data } = await tab.send("Page.captureScreenshot", { optimizeForSpeed: true });
+  const pixel = decode(Buffer.from(data, "base64"));
+  const background = pixel(0, 0);
+
+  function pixelsIn({ x, y, width, height }) {
+    const [left, top, across, down] = [x, y, width, height].map(it => Math.round(it * scale));
+    return Array.from({ length: across * down }, (_, i) =>
+      pixel(left + (i % across), top + Math.floor(i / across)));
+  }
+
+  // Only the middle of a word is read, so that an underline can't pass for its letters.
+  function read({ text, box }) {
+    const paper = commonest(pixelsIn(box));
+    const middle = pixelsIn({ ...box, y: box.y + box.height * 0.3, height: box.height * 0.4 });
+    const ink = middle.filter(it => contrast(it, paper) >= readable).length / middle.length;
+    return { text, isReadable: ink > 0.05, paper };
+  }
+
+  async function words(selector, isWanted) {
+    const all = (await tab.run(findWords, selector)).map(read);
+    if (all.length === 0) throw new Error(`There are no words in ${selector}`);
+    return all.filter(isWanted).map(word => word.text).join(" ");
+  }
+
+  return {
+    unreadable: selector => words(selector, word => !word.isReadable),
+    standingOut: selector => words(selector, word => contrast(word.paper, background) >= visible),
+  };
+}
