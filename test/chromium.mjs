@@ -95,10 +95,11 @@ export async function openTab(site) {
       return send("Emulation.setDeviceMetricsOverride", metrics);
     },
 
-    async beginLife() {
+    // Loads the page on this save, or else on none.
+    async open(save = null) {
       const origin = `http://127.0.0.1:${server.address().port}`;
-      await send("Page.navigate", { url: "about:blank" });
-      await send("Storage.clearDataForOrigin", { origin, storageTypes: "local_storage" });
+      await send("Page.navigate", { url: `${origin}/pearl.svg` });
+      await run(save => (save ? localStorage.setItem("pearl", save) : localStorage.clear()), save);
       await send("Page.navigate", { url: origin });
       await settle();
     },

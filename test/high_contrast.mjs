@@ -19,7 +19,7 @@ const texts = selector =>
 
 // Tells these stories from the tent on, and sticks to them.
 async function growUp(theme, tellings) {
-  await tab.beginLife();
+  await tab.open();
   await tab.setTheme(theme);
   await tab.press("Grow up");
   for (const versions of tellings) {
@@ -63,3 +63,56 @@ for (const theme of themes) {
     await expectMarked("", "");
   });
 }
+
+const tell = "Tell it this way", stick = "Stick to your story", pass = "Let the years pass";
+
+// The presses that lead from each screen to the next, in a life that has every kind of screen, and
+// marks every detail somewhere.
+const tour = [
+  [],
+  ["Grow up", "Rain", "A dare"], [tell],
+  [pass, "Rain", "Both of us"], [tell],
+  [pass, "Both of us", "Kept quiet"],
+  [tell, pass, "As Sam heard it"], ["Dropped"], [tell], ["Own up to Robin: Why"], [stick],
+  [pass, "Dropped", "Laughter"],
+  [tell, pass, "As Wren heard it"],
+  [tell, pass, "A dare"],
+  [tell, stick, pass, "A dare"], [tell], [stick, pass],
+  ["Tell her the truth"], ["Go on", "Go on", "Go on", "Go on"],
+  ["Slice the pearl"], ["Edie"], ["30"],
+];
+
+// Each check yields whatever is wrong with the part of the page that's in front.
+async function* checkWords(seen, front) {
+  const unreadable = await seen.unreadable(front);
+  if (unreadable) yield `can't read "${unreadable}"`;
+  if (front === "dialog") return;
+
+  const marked = (await texts("mark")).join(" ").replace(/[^\p{L}]+/gu, " ");
+  const standingOut = await seen.standingOut("mark, figcaption, table");
+  if (standingOut !== marked) yield `"${standingOut}" stands out, and not "${marked}"`;
+  if (/gold/i.test((await texts("main"))[0])) yield "the page speaks of gold";
+}
+
+test("with either theme, nothing is lost from any kind of screen", async () => {
+  const faults = [];
+  async function inspect(screen, front = "main") {
+    for (const theme of themes) {
+      await tab.setTheme(theme);
+      const seen = await look(tab);
+      for await (const fault of checkWords(seen, front)) faults.push(`${theme}, ${screen}: ${fault}`);
+    }
+  }
+
+  await tab.open();
+  for (const [count, labels] of tour.entries()) {
+    await tab.press(...labels);
+    await inspect(`screen ${count}`);
+  }
+
+  await tab.open("not a save");
+  await inspect("an unreadable save");
+  await tab.press("Begin a new life");
+  await inspect("the dialog", "dialog");
+  assert.deepEqual(faults, []);
+});

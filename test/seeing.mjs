@@ -24,16 +24,17 @@ function decode(png) {
   return (x, y) => bytes.readUIntBE(y * stride + 1 + x * 3, 3);
 }
 
+const linear = Array.from({ length: 256 }, (_, level) =>
+  (level <= 10 ? level / 255 / 12.92 : ((level / 255 + 0.055) / 1.055) ** 2.4));
+
 function luminance(color) {
-  const [red, green, blue] = [16, 8, 0]
-    .map(shift => ((color >> shift) & 0xff) / 255)
-    .map(level => (level <= 0.04045 ? level / 12.92 : ((level + 0.055) / 1.055) ** 2.4));
-  return 0.2126 * red + 0.7152 * green + 0.0722 * blue;
+  const level = shift => linear[(color >> shift) & 0xff];
+  return 0.2126 * level(16) + 0.7152 * level(8) + 0.0722 * level(0);
 }
 
 function contrast(first, second) {
-  const levels = [luminance(first) + 0.05, luminance(second) + 0.05];
-  return Math.max(...levels) / Math.min(...levels);
+  const ratio = (luminance(first) + 0.05) / (luminance(second) + 0.05);
+  return Math.max(ratio, 1 / ratio);
 }
 
 function commonest(colors) {
@@ -66,8 +67,12 @@ export async function look(tab) {
 
   function pixelsIn({ x, y, width, height }) {
     const [left, top, across, down] = [x, y, width, height].map(it => Math.round(it * scale));
-    return Array.from({ length: across * down }, (_, i) =>
-      pixel(left + (i % across), top + Math.floor(i / across)));
+    const pixels = [];
+    for (let row = top; row < top + down; row++) {
+      for (let column = left; column < left + across; column++) pixels.push(pixel(column, row));
+    }
+
+    return pixels;
   }
 
   // Only the middle of a word is read, so that an underline can't pass for its letters.
@@ -75,7 +80,7 @@ export async function look(tab) {
     const paper = commonest(pixelsIn(box));
     const middle = pixelsIn({ ...box, y: box.y + box.height * 0.3, height: box.height * 0.4 });
     const ink = middle.filter(it => contrast(it, paper) >= readable).length / middle.length;
-    return { text, isReadable: ink > 0.05, paper };
+    return { text, isReadable: ink > 0.05, standsOut: contrast(paper, background) >= visible };
   }
 
   async function words(selector, isWanted) {
@@ -86,6 +91,6 @@ export async function look(tab) {
 
   return {
     unreadable: selector => words(selector, word => !word.isReadable),
-    standingOut: selector => words(selector, word => contrast(word.paper, background) >= visible),
+    standingOut: selector => words(selector, word => word.standsOut),
   };
 }
