@@ -9,7 +9,7 @@ one has only been tried in Chromium.
 
     stet run --watch    # serves it at http://127.0.0.1:8080, and needs Node 22.15 or later
     stet prove          # proves the claims
-    stet test           # runs the tests, and needs Chromium
+    stet test           # runs the tests, and needs Chromium. --scripts adds the high-contrast ones
     stet release        # writes the site to site/dist
 
 ## How to play
@@ -66,6 +66,12 @@ going on, and for the rest of that telling you can give way to nobody on that de
 On the pearl, a crack marks each detail that was told over an unsettled objection. Each telling's ring
 gives its cracks, its listeners' standings and any owning up. "You" gives everyone's last standing and
 a closing line. In the table, "This layer" is gold just where it differs from your memory.
+
+### High contrast
+
+With a dark or a light high-contrast theme, the words that would be gold in the caption and the table
+are highlighted instead, in the theme's own colors reversed, and the note says so. The picture keeps
+its colors.
 
 ## The rules
 
@@ -175,6 +181,10 @@ The page says when it can't read a save, and leaves it alone until you agree to 
   and none replaces a save that its tab hasn't seen.
 - **What's in view** after each of those buttons, in 13 sizes of window, and through one whole life
   on four phones.
+- **High-contrast themes,** by Chromium's emulation of forced colors with a dark and a light scheme,
+  and not on Windows itself. test/high_contrast.mjs reads 24 screens of the built page back from the
+  window's pixels. Every word outside the picture and the disabled buttons has a contrast of 7 to 1,
+  and just the marked ones stand out in the caption and the table.
 - Saving, reloading, full storage, playing in two tabs and starting over.
 
 The settings, the requests, the animation and the finer drawing, including how faces look, were only
@@ -205,7 +215,8 @@ checked by eye.
 ## The code
 
 In site/src, rules/ has the game, script/ has its words, art/ paints the canvas and views/ has the
-markup. session.stet holds the saved game, and which ring is being looked at.
+markup. session.stet holds the saved game, and which ring is being looked at. The script in test/
+drives Chromium from Node, since Stet's page tests can't turn on a high-contrast theme.
 
 The page uses Stet's look, dialog, tabs and data_table. It leaves out diff_view, since the versions
 differ by whole details, which the caption marks in place, and zoomable, since the whole pearl fits

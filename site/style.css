@@ -95,7 +95,13 @@ figcaption { margin-top: 0.9rem; color: inherit }
   text-underline-offset: 0.2em;
 }
 
-.gold-note { margin-top: 0.4rem; font: 0.85rem var(--font-sans); color: var(--faint) }
+.gold-note, .contrast-note {
+  margin-top: 0.4rem;
+  font: 0.85rem var(--font-sans);
+  color: var(--faint);
+}
+
+.contrast-note { display: none }
 
 h3, .chapter hgroup p, cite, dt, .detail > span, .standings > p {
   font: 600 0.68rem / 1.3 var(--font-sans);
@@ -402,4 +408,23 @@ canvas.sliced { cursor: crosshair; touch-action: pan-y }
 @media (width < 40rem) and (height < 26rem) {
   canvas { position: static }
   .chapter :is(button, .reply) { scroll-margin-top: 0 }
+}
+
+/* A high-contrast theme replaces the colors, and drops gradients and shadows. Whatever only those
+   showed is drawn again here, in the theme's own colors. */
+@media (forced-colors: active) {
+  /* Left to itself, the browser would put a plate of the page's color behind these words. */
+  :is(.story, .comparison) mark {
+    forced-color-adjust: none;
+    padding-inline: 0.15em;
+    box-decoration-break: clone;
+    background: CanvasText;
+    color: Canvas;
+    text-decoration: none;
+  }
+
+  .comparison mark { margin-inline: -0.15em }  /* So a cell wraps alike, marked or not. */
+  .gold-note { display: none }
+  .contrast-note { display: block }
+  :is(.version, .as-heard button):enabled small { opacity: 1 }
 }

@@ -6,7 +6,7 @@ import { openTab } from "./chromium.mjs";
 import { look } from "./seeing.mjs";
 
 const themes = ["dark", "light"];
-const note = "Underlining marks what differs from your memory.";
+const note = "Highlighted words differ from your memory.";
 
 const tab = await openTab(process.env.SITE);
 after(() => tab.close());
@@ -14,8 +14,10 @@ after(() => tab.close());
 // The window holds the whole of any screen, and is dense enough to give thin letters solid pixels.
 await tab.resize(900, 1000, 2);
 
-const texts = selector =>
-  tab.run(selector => [...document.querySelectorAll(selector)].map(it => it.innerText), selector);
+const texts = selector => tab.run(selector => {
+  const shown = [...document.querySelectorAll(selector)].filter(it => it.checkVisibility());
+  return shown.map(it => it.innerText);
+}, selector);
 
 // Tells these stories from the tent on, and sticks to them.
 async function growUp(theme, tellings) {
@@ -35,7 +37,7 @@ async function expectMarked(inCaption, inTable) {
   assert.equal(await seen.unreadable("figcaption, table"), "");
   assert.equal(await seen.standingOut("figcaption"), inCaption);
   if (inTable !== undefined) assert.equal(await seen.standingOut("table"), inTable);
-  assert.deepEqual(await texts("figcaption .story + p"), inCaption ? [note] : []);
+  assert.deepEqual(await texts(".story ~ p"), inCaption ? [note] : []);
 }
 
 for (const theme of themes) {

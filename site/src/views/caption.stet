@@ -42,7 +42,9 @@ pub view Caption() {
       "."
     </p>
     if not @marked.is_empty() {
+      // A high-contrast theme has no gold, so the style sheet shows whichever of these is true.
       <p class="gold-note">"Gold marks what differs from your memory."</p>
+      <p class="contrast-note">"Highlighted words differ from your memory."</p>
     }
   </figcaption>
 }
