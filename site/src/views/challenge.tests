@@ -1,5 +1,5 @@
 import test_tabs { BrowserTab, css }
-import ../playing { load, offers_to, open, start, tell_and_go_on }
+import ../playing { load, offers_to, open, standings_shown, start, tell_and_go_on }
 import ../rules/game { Game }
 import ../rules/samples { both, dare, dare_and_rain, dropped, quiet, rain }
 import ../rules/story { Detail, Polish, original }
@@ -276,4 +276,50 @@ test "that warning is shown once, and just while there's an offer to own up" {
     expect tab.count(css("button", text: "Own up")) == offers
     expect tab.count(css("p", text: once_only)) == min(offers, 1)
   }
+}
+
+// The interruptions, the objections with their buttons, and any warning, from the top down.
+fn argument(tab: BrowserTab) -> List<Text> {
+  others = tab.texts(css(".aside")).filter(it => it != once_only)
+  tab.texts(css("cite, .objections li, .aside")).filter(it => not others.has(it))
+}
+
+fn description_of(tab: BrowserTab, button: Str) -> List<Text> {
+  id = tab.attribute(button, "aria-describedby") else return []
+  tab.texts(css("[id='{id}']"))
+}
+
+test "the warning comes before the objections of the first listener that you can own up to" {
+  set_time_limit(120s)
+  (width, height) = each((390, 664), (667, 375), (844, 390), (1280, 800))
+  tab = open()
+  tab.resize(width, height)
+  load(tab, samples.game_after(samples.eager_start))
+  for button in ["Dropped", "Tell it this way"] { tab.click(button) }
+  river = "You said it went in the river. Give way"
+  dared = "You said it was a dare. Own up Give way"
+  expect argument(tab)
+    == ["Robin", once_only, river, "You said it rained. Own up Give way", "Sam", dared, river]
+  warning = tab.bounding_box(once_only)
+  for button in ["Own up to Robin: The ending", "Own up to Sam: Why"] {
+    expect description_of(tab, button) == [once_only]
+    expect warning.y + warning.height <= tab.bounding_box(button).y
+  }
+
+  tab.click("Own up to Robin: The ending")
+  expect outcry(tab)[0].starts_with("“You rotten liar.")
+  answer = tab.bounding_boxes(css("blockquote p"))[0]
+  expect answer.y >= 0.0 and answer.y + answer.height <= F64(height)
+  expect argument(tab) == ["Robin", "Robin", river, "Sam", once_only, dared, river]
+  expect description_of(tab, "Own up to Sam: Why") == [once_only]
+
+  tab.click("Own up to Sam: Why")
+  expect argument(tab) == ["Sam", "Robin", "Robin", river, "Sam", river]
+  expect standings_shown(tab) == ["Robin: fond to close", "Sam: still fond"]
+}
+
+test "there's no warning if you can only give way" {
+  tab = tell_after([original; 3], ["Dropped"])
+  river = "You said it went in the river. Give way"
+  expect argument(tab) == ["Robin", river, "Sam", river]
 }
