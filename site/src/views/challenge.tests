@@ -1,6 +1,8 @@
+import random
 import test_tabs { BrowserTab, css }
-import ../playing { load, offers_to, open, standings_shown, start, tell_and_go_on }
+import ../playing { buttons, load, offers_to, open, standings_shown, start, tell_and_go_on }
 import ../rules/game { Game }
+import ../rules/occasion { Listener, Occasion }
 import ../rules/samples { both, dare, dare_and_rain, dropped, quiet, rain }
 import ../rules/story { Detail, Polish, original }
 
@@ -300,7 +302,7 @@ test "the warning comes before the objections of the first listener that you can
   dared = "You said it was a dare. Own up Give way"
   expect argument(tab)
     == ["Robin", once_only, river, "You said it rained. Own up Give way", "Sam", dared, river]
-  warning = tab.bounding_box(once_only)
+  warning = tab.bounding_box(css("p", text: once_only))
   for button in ["Own up to Robin: The ending", "Own up to Sam: Why"] {
     expect description_of(tab, button) == [once_only]
     expect warning.y + warning.height <= tab.bounding_box(button).y
@@ -322,4 +324,57 @@ test "there's no warning if you can only give way" {
   tab = tell_after([original; 3], ["Dropped"])
   river = "You said it went in the river. Give way"
   expect argument(tab) == ["Robin", river, "Sam", river]
+}
+
+// Each state of each interruption in a life that chooses, gives way and owns up at random.
+fn random_interruptions(edit rng: random.Rng) -> List<Game> {
+  var game = Game(), games = List<Game>()
+  while game.stage != :arrival {
+    for _ in 0..6 {
+      (listener, detail) = (Listener.all[rng.below(4)], Detail.all[rng.below(5)])
+      game.play(:choose(detail, Polish.all[rng.below(3)]))
+      if game.stage is :challenged(_) and not games.has(game) { games.push(game) }
+      game.play(
+        if rng.below(3) > 0 { :own_up(listener, detail) } else { :give_way(listener, detail) }
+      )
+    }
+
+    game.play(:go_on)
+  }
+
+  games
+}
+
+test "in any interruption, no owning up is offered before its one warning, or without it" {
+  set_time_limit(180s)
+  tab = open()
+  tab.resize(390, 664)
+  var rng = random.new(1), warned = Set<(Occasion?, Text)>()
+  for _ in 0..20 {
+    for game in random_interruptions(edit rng) {
+      load(tab, game)
+      said = argument(tab)
+      first = said.find_where(it => it.contains("Own up")) else {
+        expect not said.has(once_only)
+        continue
+      }
+
+      // It's between the name and the objections of whoever has the first offer.
+      expect said.count(it => it == once_only) == 1
+      at = said.find(once_only) else panic("it was just counted")
+      expect at < first and said[at + 1..=first].all(it => it.starts_with("You said"))
+      expect not said[at - 1].starts_with("You said")
+      _ = warned.add((game.occasion(), said[at - 1]))
+
+      warning = tab.bounding_box(css("p", text: once_only))
+      offers = tab.bounding_boxes(css("button", text: "Own up"))
+      expect offers.all(it => warning.y + warning.height <= it.y)
+      for button in buttons(tab).filter(it => tab.texts(it) == ["Own up"]) {
+        expect description_of(tab, button) == [once_only]
+      }
+    }
+  }
+
+  // The lives have reached everyone who can object, on each occasion where they can.
+  expect warned.size == 7
 }
