@@ -61,7 +61,9 @@ what it did and why.
 You can own up to an objection if the draft has what you remember, the listener heard something
 smoother, and you've never owned up to them. That settles it for that listener alone. It counts as
 going on, and for the rest of that telling you can give way to nobody on that detail. Just while an
-"Own up" is on offer, a line warns that it's once to each person, and can't be taken back.
+"Own up" is on offer, a line warns that it's once to each person, and can't be taken back. It comes
+before every "Own up", between the interruption and the objections of the first listener that you can
+own up to, and a screen reader gives it as each one's description.
 
 On the pearl, a crack marks each detail that was told over an unsettled objection. Each telling's ring
 gives its cracks, its listeners' standings and any owning up. "You" gives everyone's last standing and
@@ -165,7 +167,9 @@ The page says when it can't read a save, and leaves it alone until you agree to 
 - **The "As … heard it" buttons:** who has one and in what order, when each shows as pressed, and what
   it says it leaves out. That a press moves neither the page nor the focus is tried in 13 sizes of
   window, and that "Tell it this way" is in view at 1280 by 800 on each of the four occasions.
-- **The warning about owning up** is shown just while an "Own up" is.
+- **The warning about owning up** is shown once, just while an "Own up" is. Its place, and that it
+  describes each "Own up", are checked in every interruption of 20 random lives on a phone, and at one
+  wedding in four sizes of window. A real screen reader wasn't tried.
 - **The controls:** who objects to what on each of the four occasions where anyone can, what's on
   offer, how much the memory stings, and the final table for every ring.
 - **The picnic:** all 243 stories are read back from the canvas, by a landmark or two for each

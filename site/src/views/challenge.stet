@@ -12,7 +12,7 @@ import ./chapter { GoOn, Heading, Speech }
 pub view Challenge(occasion: Occasion, draft: Story) {
   live admissions = session.life.admissions_at(occasion)
   live unsettled = listeners.overruled(session.life, occasion, draft)
-  live can_own_up = occasion.audience().any(listener => {
+  live first_to_own_up_to = occasion.audience().first_where(listener => {
     Detail.all.any(detail => listeners.can_own_up(session.life, draft, listener, detail))
   })
 
@@ -28,10 +28,12 @@ pub view Challenge(occasion: Occasion, draft: Story) {
     <p class="aside">{objections.owning_up(admission)}</p>
   }
   for listener in occasion.audience() {
-    <Objections occasion={occasion} listener={listener} draft={draft}/>
-  }
-  if @can_own_up {
-    <p class="aside">"You can own up only once to each person, and can’t take it back."</p>
+    <Objections
+      occasion={occasion}
+      listener={listener}
+      draft={draft}
+      has_warning={@first_to_own_up_to == listener}
+    />
   }
   if @unsettled.is_empty() and @admissions.is_empty() {
     <p>"“Yes, of course,” you say. “That’s how it was.” Nobody has anything to add."</p>
@@ -62,12 +64,17 @@ action own_up(listener: Listener, detail: Detail) {
   await chapter.show_heading()
 }
 
-view Objections(occasion: Occasion, listener: Listener, draft: Story) {
+view Objections(occasion: Occasion, listener: Listener, draft: Story, has_warning: Bool) {
   live name = scenes.name(listener)
   live unsettled = listeners.unsettled(session.life, occasion, draft, listener)
 
   if listeners.last_hearing(session.life, listener) is some(hearing) and not @unsettled.is_empty() {
     <Speech speaker={@name} words={objections.interruption(listener, hearing)}/>
+    if has_warning {
+      <p id="once-only" class="aside">
+        "You can own up only once to each person, and can’t take it back."
+      </p>
+    }
     // As with GoOn, the key keeps a double press off whichever button has moved under it.
     <ul class="objections" key={session.game} aria-label="{@name} objects">
       for detail in @unsettled {
@@ -77,6 +84,7 @@ view Objections(occasion: Occasion, listener: Listener, draft: Story) {
             <button
               class="small"
               aria-label="Own up to {@name}: {wording.question(detail)}"
+              aria-describedby="once-only"
               on.click={own_up(listener, detail)}
             >
               "Own up"
