@@ -64,6 +64,16 @@ for (const theme of themes) {
     await tab.press("You");
     await expectMarked("", "");
   });
+
+  test(`${theme}: at the wedding, going on has an edge, and the ages look three ways`, async () => {
+    await growUp(theme, [[], [], []]);
+    assert.deepEqual(await texts(".go-on:not(:focus, :hover)"), ["Tell it this way"]);
+    const seen = await look(tab);
+    assert.deepEqual(
+      [await seen.edgeless(".go-on"), await seen.agesByDot()],
+      [[], ["12 14 21 26", "30", "38 47 63 76 83"]],
+    );
+  });
 }
 
 const tell = "Tell it this way", stick = "Stick to your story", pass = "Let the years pass";

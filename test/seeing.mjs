@@ -59,6 +59,13 @@ function findWords(selector) {
   return words;
 }
 
+// This runs in the page too.
+function findBoxes(selector) {
+  return [...document.querySelectorAll(selector)]
+    .filter(it => it.checkVisibility({ visibilityProperty: true }))
+    .map(it => ({ text: it.innerText, box: it.getBoundingClientRect().toJSON() }));
+}
+
 export async function look(tab) {
   const scale = await tab.run(() => devicePixelRatio);
   const { data } = await tab.send("Page.captureScreenshot", { optimizeForSpeed: true });
@@ -89,7 +96,37 @@ export async function look(tab) {
     return all.filter(isWanted).map(word => word.text).join(" ");
   }
 
+  // The area that stands out from the page's background, in CSS pixels.
+  function inkIn(box) {
+    return pixelsIn(box).filter(it => contrast(it, background) >= visible).length / scale ** 2;
+  }
+
+  function hasEdge(box) {
+    const top = { ...box, height: 1 }, left = { ...box, width: 1 };
+    const sides = [top, left, { ...top, y: box.bottom - 1 }, { ...left, x: box.right - 1 }];
+    return sides.every(side => inkIn(side) >= 4);
+  }
+
   return {
+    async edgeless(selector) {
+      const all = await tab.run(findBoxes, selector);
+      if (all.length === 0) throw new Error(`There's no ${selector}`);
+      return all.filter(it => !hasEdge(it.box)).map(it => it.text.split("\n")[0]);
+    },
+
+    // The ages, in groups whose dots have about as much ink, so color alone tells none apart.
+    async agesByDot() {
+      const groups = [];
+      for (const { text, box } of await tab.run(findBoxes, ".years li")) {
+        const ink = inkIn({ x: box.x + box.width / 2 - 12, y: box.y - 4, width: 24, height: 20 });
+        const group = groups.find(it => ink < it.ink * 1.5 && it.ink < ink * 1.5);
+        if (group) group.ages.push(text);
+        else if (ink > 0) groups.push({ ink, ages: [text] });
+      }
+
+      return groups.map(group => group.ages.join(" "));
+    },
+
     unreadable: selector => words(selector, word => !word.isReadable),
     standingOut: selector => words(selector, word => word.standsOut),
   };
