@@ -104,7 +104,7 @@ export async function openTab(site) {
       await settle();
     },
 
-    // Presses each button by its label, and leaves it neither focused nor pointed at.
+    // Presses each button by its label, and leaves nothing focused or pointed at.
     async press(...labels) {
       for (const label of labels) {
         await run(label => {
@@ -115,6 +115,8 @@ export async function openTab(site) {
         }, label);
         await settle();
       }
+
+      await run(() => document.activeElement.blur());
     },
 
     async close() {

@@ -106,13 +106,30 @@ async function* checkWords(seen, front) {
   if (/gold/i.test((await texts("main"))[0])) yield "the page speaks of gold";
 }
 
+async function* checkShapes(seen, front) {
+  for (const label of await seen.edgeless(`${front} button:enabled:not([role=tab])`)) {
+    yield `"${label}" has no edge`;
+  }
+
+  if (front === "dialog") return;
+  for (const shape of new Set(await seen.blankShapes())) yield `${shape} can't be seen`;
+
+  const ages = (await texts(".years li")).map(Number);
+  const now = Number((await texts("hgroup p"))[0].match(/\d+/)[0]);
+  const expected = [-1, 0, 1].map(way => ages.filter(it => Math.sign(it - now) === way).join(" "));
+  const groups = (await seen.agesByDot()).join(", ");
+  if (groups !== expected.filter(Boolean).join(", ")) yield `at ${now}, the dots show "${groups}"`;
+}
+
 test("with either theme, nothing is lost from any kind of screen", async () => {
   const faults = [];
   async function inspect(screen, front = "main") {
     for (const theme of themes) {
       await tab.setTheme(theme);
       const seen = await look(tab);
-      for await (const fault of checkWords(seen, front)) faults.push(`${theme}, ${screen}: ${fault}`);
+      for (const check of [checkWords, checkShapes]) {
+        for await (const fault of check(seen, front)) faults.push(`${theme}, ${screen}: ${fault}`);
+      }
     }
   }
 

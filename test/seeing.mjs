@@ -66,6 +66,26 @@ function findBoxes(selector) {
     .map(it => ({ text: it.innerText, box: it.getBoundingClientRect().toJSON() }));
 }
 
+// Whatever takes up room and has no words in it, such as a bar or a dot. A script in the page can't
+// measure a ::before.
+async function findShapes(tab) {
+  const { root } = await tab.send("DOM.getDocument", { depth: -1 });
+  const leaves = (node, name) => [...(node.children ?? []), ...(node.pseudoElements ?? [])]
+    .filter(child => child.nodeType === 1)
+    .flatMap(child => {
+      const path = `${name} ${child.localName}`;
+      return child.childNodeCount > 0 ? leaves(child, child.localName) : [{ ...child, path }];
+    });
+
+  const shapes = await Promise.all(leaves(root, "").map(async ({ nodeId, path }) => {
+    const { quads } = await tab.send("DOM.getContentQuads", { nodeId });
+    return quads.map(([x, y, right, , , bottom]) =>
+      ({ path, box: { x, y, width: right - x, height: bottom - y } }));
+  }));
+
+  return shapes.flat().filter(it => it.box.width * it.box.height > 0);
+}
+
 export async function look(tab) {
   const scale = await tab.run(() => devicePixelRatio);
   const { data } = await tab.send("Page.captureScreenshot", { optimizeForSpeed: true });
@@ -112,6 +132,11 @@ export async function look(tab) {
       const all = await tab.run(findBoxes, selector);
       if (all.length === 0) throw new Error(`There's no ${selector}`);
       return all.filter(it => !hasEdge(it.box)).map(it => it.text.split("\n")[0]);
+    },
+
+    async blankShapes() {
+      const shapes = (await findShapes(tab)).filter(it => !it.path.endsWith("canvas"));
+      return shapes.filter(it => inkIn(it.box) === 0).map(it => it.path);
     },
 
     // The ages, in groups whose dots have about as much ink, so color alone tells none apart.
