@@ -72,8 +72,9 @@ a closing line. In the table, "This layer" is gold just where it differs from yo
 ### High contrast
 
 With a dark or a light high-contrast theme, the words that would be gold in the caption and the table
-are highlighted instead, in the theme's own colors reversed, and the note says so. The picture keeps
-its colors.
+are highlighted instead, in the theme's own colors reversed, and the note says so. Each button that
+goes on has an edge, and a chosen version has a thick one. A past age has a filled dot, the present
+one a ringed dot, and a future one a hollow dot. The picture keeps its colors.
 
 ## The rules
 
@@ -188,7 +189,10 @@ The page says when it can't read a save, and leaves it alone until you agree to 
 - **High-contrast themes,** by Chromium's emulation of forced colors with a dark and a light scheme,
   and not on Windows itself. test/high_contrast.mjs reads 24 screens of the built page back from the
   window's pixels. Every word outside the picture and the disabled buttons has a contrast of 7 to 1,
-  and just the marked ones stand out in the caption and the table.
+  and just the marked ones stand out in the caption and the table. Every button that can be pressed
+  has an edge, apart from the pearl's ages. Each dot and bar shows, and past, present and future ages
+  differ by more than color. That's in one size of window. How the themes look on a phone was only
+  checked by eye.
 - Saving, reloading, full storage, playing in two tabs and starting over.
 
 The settings, the requests, the animation and the finer drawing, including how faces look, were only

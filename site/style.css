@@ -427,4 +427,26 @@ canvas.sliced { cursor: crosshair; touch-action: pan-y }
   .gold-note { display: none }
   .contrast-note { display: block }
   :is(.version, .as-heard button):enabled small { opacity: 1 }
+  .go-on { padding-inline: calc(1.5rem - 2px); border: 2px solid }
+
+  /* A chosen button keeps its own fill, which is faint on a light page. */
+  :is(.version, .as-heard button)[aria-pressed="true"] {
+    forced-color-adjust: none;
+    border-color: CanvasText;
+    box-shadow: inset 0 0 0 2px CanvasText;
+    outline-color: Highlight;
+  }
+
+  .years .past::before, .changes .set::before { background: CanvasText }
+  .version:disabled > .smudge { background: GrayText; opacity: 1 }
+
+  .years [aria-current="step"]::before {
+    background: Highlight;
+    outline: 2px solid Highlight;
+    outline-offset: 2px;
+  }
+
+  .sting progress { outline: 1px solid }
+  .sting progress::-webkit-progress-value { background: CanvasText }
+  .sting progress::-moz-progress-bar { background: CanvasText }
 }

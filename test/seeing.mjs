@@ -121,9 +121,10 @@ export async function look(tab) {
     return pixelsIn(box).filter(it => contrast(it, background) >= visible).length / scale ** 2;
   }
 
+  // An edge is painted on whole pixels, so it may lie a little inside its box.
   function hasEdge(box) {
-    const top = { ...box, height: 1 }, left = { ...box, width: 1 };
-    const sides = [top, left, { ...top, y: box.bottom - 1 }, { ...left, x: box.right - 1 }];
+    const top = { ...box, height: 2 }, left = { ...box, width: 2 };
+    const sides = [top, left, { ...top, y: box.bottom - 2 }, { ...left, x: box.right - 2 }];
     return sides.every(side => inkIn(side) >= 4);
   }
 
