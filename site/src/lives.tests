@@ -96,3 +96,80 @@ test "you can't own up to a rougher version, or to one that you don't remember" 
   expect offers_to(tab, "Sam") == ["You said it was a dare. Give way"]
   expect standings_shown(tab) == ["Robin: fond to open", "Sam: still fond"]
 }
+
+test "a truth that's given way to at the wedding, and told again at bedtime, is remembered again" {
+  set_time_limit(120s)
+  tab = open_after([original, dare, dare])
+  tab.click("Tell it this way")
+  tab.click("Give way to Robin: Why")
+  tab.click("Stick to your story")
+  expect tab.texts(css(".sting")) == ["The memory stings 9 out of 10."]
+  tab.click("Let the years pass")
+  expect tab.texts(css("[aria-label=Why] .rehearsed > *"))[..2] == ["Envy", "told last time"]
+  tell(tab, ["Envy"])
+  expect tab.texts(css(".changes li"))
+    == ["Why: Envy. Told twice running. It’s what you remember now."]
+  expect tab.texts(css(".sting")) == ["The memory stings 10 out of 10."]
+
+  go_on_to_the_pearl(tab)
+  expect tab.texts(css(".epilogue"))[0].starts_with("“You kept it just as it was")
+  expect tab.attribute(css("canvas"), "aria-description")
+    == "A crack marks each detail told over an unsettled objection: Why at 30; Why at 63."
+  expect standings_shown(tab) == ["Robin: open", "Sam: fond", "Mrs. Okafor: cold", "Wren: close"]
+  expect tab.texts(css(".closing"))[..2] == [
+    "Robin sends a card every birthday. There’s usually a cake on it.",
+    "Sam died sure of you. Seven years on, you still take down two cups.",
+  ]
+}
+
+test "a life that owns up on the drive and at the party has them on its rings, oldest first" {
+  set_time_limit(120s)
+  tab = open_after(eager_start + [samples.dropped, samples.both])
+  tab.click("Tell it this way")
+  expect standings_shown(tab) == ["Wren: open to fond"]
+  tab.click("Own up to Wren: Who")
+  expect tab.is_visible("You owned up to Wren about who did it.")
+  expect standings_shown(tab) == ["Wren: open to close"]
+  tab.click("Finish the story")
+  tab.click("Let the years pass")
+
+  to_okafor = "You owned up to Mrs. Okafor about your answer."
+  to_robin = "You owned up to Robin about the cake."
+  tab.click("Tell it this way")
+  tab.click("Own up to Mrs. Okafor: Your answer")
+  tab.click("Own up to Robin: The cake")
+  expect tab.texts(css("blockquote + .aside")) == [to_robin, to_okafor]
+  tab.click("Finish the story")
+
+  go_on_to_the_pearl(tab)
+  tab.click("63")
+  expect tab.texts(css(".ring-notes .shown > div")) == [to_okafor, to_robin]
+  tab.click("You")
+  last = tab.texts(css(".standings li"))
+  expect last[1] == "Sam: wary Sam loved you, and died with a question that never quite got asked."
+  expect last[2]
+    == "Mrs. Okafor: open Mrs. Okafor wrote once after the party. It was a very fair letter."
+}
+
+test "giving way can make a third change, which survives a reload and is only words so far" {
+  set_time_limit(120s)
+  tab = open_after(eager_start)
+  for button in ["Both of us", "Rain", "Tell it this way"] { tab.click(button) }
+  expect tab.has_text(css(".chapter"), "You can own up only once")
+  tab.click("Give way to Sam: Why")
+  expect not tab.has_text(css(".chapter"), "You can own up only once")
+  tab.reload()
+  expect tab.texts(css(".story mark")) == [
+    "The big boys were shouting dares from the fence",
+    "little Colin and I",
+    "it rained, and we all went home",
+  ]
+
+  tab.click("Stick to your story")
+  expect tab.texts(css(".changes li")) == [
+    "Why: A dare. Only words so far. Tell it next time, and it will set.",
+    "Who: Both of us. Only words so far. Tell it next time, and it will set.",
+    "The ending: Rain. Only words so far. Tell it next time, and it will set.",
+  ]
+  expect standings_shown(tab) == ["Robin: fond to wary", "Sam: fond to open"]
+}

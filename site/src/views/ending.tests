@@ -44,6 +44,25 @@ test "a second life starts with nothing told" {
   expect tab.texts(css(".story")) == [wording.in_full(story.original)]
 }
 
+test "Home and End choose the core and the skin, and Escape keeps a life and its ring" {
+  set_time_limit(120s)
+  tab = open()
+  load(tab, each(rainy_pearl(), samples.sliced(samples.game_after(samples.eager_life))))
+  save = tab.stored(:local, "pearl")
+  tab.press_in("You", "home")
+  expect tab.texts(css("h3")) == ["As Edie saw it"]
+  tab.press("end")
+  expect tab.texts(css("h3")) == ["As you remember it"]
+
+  tab.click("30")
+  tab.click("Be twelve again")
+  expect tab.is_visible("Go back to being twelve?")
+  expect tab.is_visible("Everything that you’ve told will be untold.")
+  tab.press("escape")
+  expect not tab.is_visible("Go back to being twelve?") and tab.stored(:local, "pearl") == save
+  expect tab.texts(css("h3")) == ["As told to Robin and Sam at the wedding"]
+}
+
 fn honest_life_at(stage: Stage) -> Game {
   var game = Game()
   while game.stage != stage { game.play(:go_on) }
