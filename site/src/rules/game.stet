@@ -212,7 +212,7 @@ pub fn Game.play(edit self, move: Move) {
 
 fn Game.go_on(edit self) {
   @stage = match @stage {
-    :composing(draft) if listeners.is_disputed(@life, draft) => :challenged(draft)
+    :composing(draft) if @is_interrupted(draft) => :challenged(draft)
     :composing(draft) | :challenged(draft) => {
       @life.tell(draft)
       :told
@@ -225,6 +225,10 @@ fn Game.go_on(edit self) {
   }
 }
 
+fn Game.is_interrupted(self, draft: Story) -> Bool {
+  @occasion() is some(occasion) and not listeners.overruled(@life, occasion, draft).is_empty()
+}
+
 fn Game.choose(edit self, detail: Detail, polish: Polish) {
   :composing(draft) = @stage else return
   if feel.can_choose(@life, draft, detail, polish) {
@@ -233,16 +237,16 @@ fn Game.choose(edit self, detail: Detail, polish: Polish) {
 }
 
 fn Game.choose_as_heard(edit self, listener: Listener) {
-  if @stage is not :composing(_) or @occasion()?.is_heard_by(listener) != true { return }
-  heard = listeners.last_hearing(@life, listener) else return
+  (:composing(_), some(occasion)) = (@stage, @occasion()) else return
+  heard = listeners.hearing_in_room(@life, occasion, listener) else return
   @stage = :composing(feel.within_reach(@life, heard.story))
 }
 
 // Takes a listener's word for a detail. It's the only way back to a version that's been forgotten.
 fn Game.give_way(edit self, listener: Listener, detail: Detail) {
-  :challenged(draft) = @stage else return
-  if @occasion()?.is_heard_by(listener) != true or @life.is_owning_up(detail) { return }
-  heard = listeners.last_hearing(@life, listener) else return
+  (:challenged(draft), some(occasion)) = (@stage, @occasion()) else return
+  heard = listeners.hearing_in_room(@life, occasion, listener) else return
+  if @life.is_owning_up(detail) { return }
   @stage = :challenged(draft.changed(detail, heard.story.at(detail)))
 }
 

@@ -6,14 +6,22 @@ import ./story { Detail, Polish, Story }
 
 pub data Hearing { occasion: Occasion, story: Story }
 
-// The latest telling that this listener was there for.
+// The latest telling that this listener was there for, wherever they are now.
 pub fn last_hearing(life: Life, listener: Listener) -> Hearing? {
   last_hearing_in(life.layers, listener)
 }
 
-// The version that this listener brought to an occasion that has passed, or is under way.
+// The version that this listener brought to an occasion that has passed, or is under way. Every
+// objection is to this version, whether it interrupts, is quoted or leaves a crack.
 pub fn hearing_before(life: Life, occasion: Occasion, listener: Listener) -> Hearing? {
+  claim if life.next_occasion() == occasion { result == last_hearing(life, listener) }
+
   last_hearing_in(life.layers[..Int(occasion)], listener)
+}
+
+// This is none unless the listener is in the room, and has heard the story before.
+pub fn hearing_in_room(life: Life, occasion: Occasion, listener: Listener) -> Hearing? {
+  if occasion.is_heard_by(listener) { hearing_before(life, occasion, listener) } else { none }
 }
 
 pub fn last_hearing_in(layers: [Layer], listener: Listener) -> Hearing? {
@@ -32,27 +40,11 @@ pub fn keepers(life: Life, detail: Detail, polish: Polish) -> List<Listener> {
   Listener.all.filter(listener => last_hearing(life, listener)?.story.at(detail) == polish)
 }
 
-// The details of a draft that this listener would object to.
-pub fn disputed(life: Life, listener: Listener, draft: Story) -> List<Detail> {
-  claim every detail: Detail {
-    result.has(detail)
-      == (last_hearing(life, listener) is some(heard)
-        and heard.story.at(detail) != draft.at(detail))
-  }
-
-  hearing = last_hearing(life, listener) else return []
-  hearing.story.differences(draft)
-}
-
-// Whether anyone at the next occasion would object to a draft.
-pub fn is_disputed(life: Life, draft: Story) -> Bool {
-  occasion = life.next_occasion() else return false
-  occasion.audience().any(listener => not disputed(life, listener, draft).is_empty())
-}
-
 // This listener's objections to what's told on an occasion, apart from one that was owned up to.
 pub fn unsettled(life: Life, occasion: Occasion, told: Story, listener: Listener) -> List<Detail> {
   claim result == Detail.all.filter(detail => is_unsettled(life, occasion, told, listener, detail))
+
+  // This follows from that, but `overruled` can't be proved unless it's said a detail at a time.
   claim every detail: Detail {
     result.has(detail) == is_unsettled(life, occasion, told, listener, detail)
   }
@@ -64,7 +56,8 @@ pub fn unsettled(life: Life, occasion: Occasion, told: Story, listener: Listener
   })
 }
 
-// The details that are told over somebody's unsettled objection.
+// The details that are told over an unsettled objection from somebody in the room. A draft that has
+// any is interrupted, and on the pearl they're its ring's cracks.
 pub fn overruled(life: Life, occasion: Occasion, told: Story) -> List<Detail> {
   claim every detail: Detail {
     result.has(detail)
@@ -79,9 +72,9 @@ pub fn overruled(life: Life, occasion: Occasion, told: Story) -> List<Detail> {
 
 // Whether the teller could own up to this listener on the occasion that's under way.
 pub fn can_own_up(life: Life, draft: Story, listener: Listener, detail: Detail) -> Bool {
-  hearing = last_hearing(life, listener) else return false
-  life.next_occasion()?.is_heard_by(listener) == true
-    and draft.at(detail) == life.memory().at(detail)
+  occasion = life.next_occasion() else return false
+  hearing = hearing_in_room(life, occasion, listener) else return false
+  draft.at(detail) == life.memory().at(detail)
     and Int(hearing.story.at(detail)) > Int(draft.at(detail))
     and not life.has_owned_up_to(listener)
 }
@@ -124,9 +117,34 @@ pub proof fn nobody_quotes_hearsay(life: Life, listener: Listener) {
   }
 }
 
+// A listener objects to just what differs from the last version that they heard, until it's owned
+// up to.
+pub proof fn objections_are_to_the_last_hearing(
+  life: Life,
+  occasion: Occasion,
+  draft: Story,
+  listener: Listener,
+) {
+  require life.next_occasion() == occasion
+
+  claim every detail: Detail {
+    unsettled(life, occasion, draft, listener).has(detail)
+      == (last_hearing(life, listener) is some(heard)
+        and heard.story.at(detail) != draft.at(detail)
+        and not life.admissions.has(Admission { occasion, listener, detail }))
+  }
+}
+
 // Whoever has always told it the same way is never accused of changing it, even if it's all lies.
-pub proof fn a_steady_teller_is_never_accused(life: Life, listener: Listener, story: Story) {
+pub proof fn a_steady_teller_is_never_accused(
+  life: Life,
+  occasion: Occasion,
+  listener: Listener,
+  story: Story,
+) {
+  require Int(occasion) <= life.layers.size
   require every layer in life.layers { layer.told == story }
 
-  claim disputed(life, listener, story).is_empty() and not is_disputed(life, story)
+  claim unsettled(life, occasion, story, listener).is_empty()
+    and overruled(life, occasion, story).is_empty()
 }

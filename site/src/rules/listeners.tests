@@ -2,21 +2,21 @@ import ./samples { dare, dare_and_rain, life_of, wasps }
 import ./story { original }
 
 test "someone who has never heard the story objects to nothing" {
-  expect disputed(life_of([original]), :sam, dare_and_rain).is_empty()
-  expect not is_disputed(life_of([original]), dare_and_rain)
+  expect unsettled(life_of([original]), :date, dare_and_rain, :sam).is_empty()
+  expect overruled(life_of([original]), :date, dare_and_rain).is_empty()
 }
 
 test "a listener keeps their version while the teller's memory moves on" {
   life = life_of([dare_and_rain, wasps, wasps])
   expect life.memory() == wasps
   expect last_hearing(life, :robin) == Hearing { occasion: :tent, story: dare_and_rain }
-  expect disputed(life, :robin, wasps) == [Detail.why, Detail.ending]
+  expect unsettled(life, :wedding, wasps, :robin) == [Detail.why, Detail.ending]
 }
 
 test "a listener who heard a lie accepts it again, and objects to the truth" {
-  life = life_of([dare])
-  expect disputed(life, :robin, dare).is_empty()
-  expect disputed(life, :robin, original) == [Detail.why]
+  life = life_of([dare, original, original])
+  expect unsettled(life, :wedding, dare, :robin).is_empty()
+  expect unsettled(life, :wedding, original, :robin) == [Detail.why]
 }
 
 test "a guest hears the story too, and keeps the later of two versions" {
@@ -25,8 +25,8 @@ test "a guest hears the story too, and keeps the later of two versions" {
 }
 
 test "only those in the room can object" {
-  expect not is_disputed(life_of([dare, dare, wasps]), dare)
-  expect is_disputed(life_of([dare, wasps, dare]), dare)
+  expect overruled(life_of([dare, dare, wasps]), :wedding, dare).is_empty()
+  expect overruled(life_of([dare, wasps, dare]), :wedding, dare) == [Detail.why]
 }
 
 // The claims take the table of occasions as given, so this checks it against the scenes.

@@ -17,11 +17,15 @@ fn exception(heard: Story) -> Text? {
 }
 
 pub view AsHeard(occasion: Occasion, draft: Story) {
-  if occasion.audience().any(it => listeners.last_hearing(session.life, it) is not none) {
+  live versions = occasion.audience().filter_map(listener => {
+    hearing = try listeners.hearing_in_room(session.life, occasion, listener)
+    some((listener, hearing.story))
+  })
+
+  if not @versions.is_empty() {
     <div class="as-heard">
-      for listener in occasion.audience() {
-        hearing = listeners.last_hearing(session.life, listener) else continue
-        <Shortcut listener={listener} heard={hearing.story} draft={draft}/>
+      for (listener, heard) in @versions key listener {
+        <Shortcut listener={listener} heard={heard} draft={draft}/>
       }
     </div>
   }

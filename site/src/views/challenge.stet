@@ -11,7 +11,7 @@ import ./chapter { GoOn, Heading, Speech }
 
 pub view Challenge(occasion: Occasion, draft: Story) {
   live admissions = session.life.admissions_at(occasion)
-  live unsettled = listeners.overruled(session.life, occasion, draft)
+  live overruled = listeners.overruled(session.life, occasion, draft)
   live first_to_own_up_to = occasion.audience().first_where(listener => {
     Detail.all.any(detail => listeners.can_own_up(session.life, draft, listener, detail))
   })
@@ -35,16 +35,16 @@ pub view Challenge(occasion: Occasion, draft: Story) {
       has_warning={@first_to_own_up_to == listener}
     />
   }
-  if @unsettled.is_empty() and @admissions.is_empty() {
+  if @overruled.is_empty() and @admissions.is_empty() {
     <p>"“Yes, of course,” you say. “That’s how it was.” Nobody has anything to add."</p>
   }
   <Audience occasion={occasion}/>
-  if @unsettled.is_empty() {
+  if @overruled.is_empty() {
     <GoOn label="Finish the story"/>
   } else {
     <footer>
       <GoOn label="Stick to your story"/>
-      if @unsettled.any(detail => not session.life.is_owning_up(detail)) {
+      if @overruled.any(detail => not session.life.is_owning_up(detail)) {
         <p>"Or give way, and tell that part as they heard it."</p>
       }
     </footer>
@@ -66,9 +66,10 @@ action own_up(listener: Listener, detail: Detail) {
 
 view Objections(occasion: Occasion, listener: Listener, draft: Story, has_warning: Bool) {
   live name = scenes.name(listener)
+  live hearing = listeners.hearing_before(session.life, occasion, listener)
   live unsettled = listeners.unsettled(session.life, occasion, draft, listener)
 
-  if listeners.last_hearing(session.life, listener) is some(hearing) and not @unsettled.is_empty() {
+  if @hearing is some(hearing) and not @unsettled.is_empty() {
     <Speech speaker={@name} words={objections.interruption(listener, hearing)}/>
     if has_warning {
       <p id="once-only" class="aside">
