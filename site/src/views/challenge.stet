@@ -51,12 +51,15 @@ pub view Challenge(occasion: Occasion, draft: Story) {
   }
 }
 
-// What's said changes from the top down, since pleasing one listener may upset the other.
+// What's said changes from the top down, since pleasing one listener may upset the other. It's
+// still the same argument, so this only scrolls. The button goes, and its focus falls to the
+// chapter.
 fn give_way(listener: Listener, detail: Detail) {
   session.play(:give_way(listener, detail))
   Window.scroll_to("top")
 }
 
+// The listener answers with new words, so the focus goes to the heading, as it does on going on.
 action own_up(listener: Listener, detail: Detail) {
   restart if running
 

@@ -59,6 +59,14 @@ test "once everyone is satisfied, the story can be finished" {
   expect tab.has_text(css(".reaction"), "That poor girl")
 }
 
+test "giving way leaves the focus on the chapter, and owning up moves it to the heading" {
+  tab = tell_after(samples.eager_start, ["Dropped"])
+  tab.press_in("Give way to Robin: The cake", "enter")
+  expect tab.is_focused(css(".chapter")) and not tab.is_focused(css("h2"))
+  tab.press_in("Own up to Robin: The ending", "enter")
+  expect tab.is_focused(css("h2"))
+}
+
 test "a double click gives way on one detail" {
   set_time_limit(120s)
   tab = interrupted_wedding()

@@ -1,6 +1,6 @@
-// The parts that every stage of the game has: a heading, and a button that leads to the next.
-import widgets/dialog
+// The parts that the stages of the game share: a heading, speech, and a button that leads on.
 import ../session
+import ./double_press
 
 pub view Heading(title: Str) {
   <hgroup>
@@ -13,51 +13,30 @@ pub view Speech(speaker: Str, words: Str) {
   <blockquote><p>"“{words}”"</p><cite>{speaker}</cite></blockquote>
 }
 
+pub view GoOn(label: Str) {
+  <GoOnButton label={label} on.press={go_on()}/>
+}
+
 // Going on can't be undone. The key gives each step a button of its own, since the page drops the
 // second half of a double click or tap only if it lands on a new control.
-pub view GoOn(label: Str) {
-  <button id="go-on" key={session.game} class="primary go-on" on.click={go_on(event)}>
+pub view GoOnButton(label: Str, on.press) {
+  <button
+    id="go-on"
+    key={session.game}
+    class="primary go-on"
+    on.click={
+      double_press.note_going_on(event)
+      on.press()
+    }
+  >
     {label}
   </button>
 }
 
-var last_press: PointerEvent? = none
-
-// The page only drops a second click. This is for whatever hears the pointer itself.
-pub fn repeats_going_on(event: PointerEvent) -> Bool {
-  first = @last_press else return false
-  distance = (event.client_x - first.client_x).hypot(event.client_y - first.client_y)
-  event.time_stamp - first.time_stamp < 500.0 and distance < 24.0
-}
-
-action go_on(press: PointerEvent) {
+action go_on() {
   restart if running
 
-  @last_press = press
-  was_comparing = session.stage is :comparing(_)
   session.play(:go_on)
-  if was_comparing and session.stage is :comparing(_) {
-    // It's still the same conversation, so the focus stays, and the page scrolls only if it has to.
-    Window.focus("go-on")
-    Window.scroll_into_view("reply")
-  } else {
-    await show_heading()
-  }
-}
-
-pub action start_over() {
-  skip if running
-
-  seen = copy session.saved
-  is_sure = await dialog.confirm(
-    "Go back to being twelve?",
-    detail: "Everything that you’ve told will be untold.",
-    accept: "Go back to the picnic",
-    decline: "Keep this life",
-  )
-
-  if not is_sure { return }
-  session.start_over(seen)
   await show_heading()
 }
 

@@ -12,6 +12,7 @@ import ../script/witness
 import ../script/wording
 import ../session
 import ./chapter { Heading }
+import ./starting_over { StartOver }
 
 data Row { detail: Text, hers: Text, layer: Text, yours: Text }
 pub Row is fields.Fields
@@ -79,7 +80,7 @@ pub view Ending() {
       }
     </div>
   </tabs.Panel>
-  <button class="primary go-on" on.click={chapter.start_over()}>"Be twelve again"</button>
+  <StartOver label="Be twelve again"/>
 }
 
 view TellingNotes(occasion: Occasion) {

@@ -1,7 +1,7 @@
 // The title, a string of the years, and a way to begin again.
 import ../rules/occasion { Occasion, age_at_picnic, age_at_visit }
 import ../session
-import ./chapter
+import ./starting_over
 
 const ages: List<Int> =
   [age_at_picnic] + Occasion.all.map(occasion => occasion.age) + [age_at_visit]
@@ -18,7 +18,7 @@ pub view Masthead() {
         </li>
       }
     </ol>
-    <button class="ghost small" disabled={session.stage == :picnic} on.click={chapter.start_over()}>
+    <button class="ghost small" disabled={session.stage == :picnic} on.click={starting_over.ask()}>
       "Start over"
     </button>
   </header>

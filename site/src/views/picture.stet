@@ -7,7 +7,7 @@ import ../rules/occasion { Occasion }
 import ../rules/pearl { Ring }
 import ../script/wording
 import ../session
-import ./chapter
+import ./double_press
 
 fn animate(canvas: HTMLCanvasElement) {
   brush = Brush { pen: canvas.get_context("2d") else return }
@@ -45,7 +45,7 @@ fn ring_under(x: F64, y: F64, width: F64) -> Ring? {
 
 fn follow_pointer(event: PointerEvent) {
   // Slicing the pearl can scroll it under the second half of a double tap.
-  if chapter.repeats_going_on(event) { return }
+  if double_press.repeats_going_on(event) { return }
   ring = ring_under(event.x, event.y, event.width)
 
   // A finger or a pen that's touching counts as the main button.

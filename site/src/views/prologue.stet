@@ -1,5 +1,6 @@
 import ../session
 import ./chapter { GoOn, Heading }
+import ./starting_over { StartOver }
 
 pub view Prologue() {
   <Heading title="The grit"/>
@@ -29,7 +30,7 @@ pub view Prologue() {
       "There’s a life saved here that this page can’t read. A newer version may have saved it, "
       "so try reloading. It’s kept until you begin a new one."
     </p>
-    <button class="primary go-on" on.click={chapter.start_over()}>"Begin a new life"</button>
+    <StartOver label="Begin a new life"/>
   } else {
     <GoOn label="Grow up"/>
   }

@@ -3,7 +3,7 @@ import ../rules/story { Detail, original }
 import ../script/witness
 import ../script/wording
 import ../session
-import ./chapter { GoOn, Heading, Speech }
+import ./chapter { GoOn, GoOnButton, Heading, Speech }
 
 pub view Arrival() {
   <Heading title="The other witness"/>
@@ -41,5 +41,21 @@ pub view Comparison(detail: Detail) {
       </dd>
     }
   </dl>
-  <GoOn label={if detail == :ending { "Slice the pearl" } else { "Go on" }}/>
+  <GoOnButton
+    label={if detail == :ending { "Slice the pearl" } else { "Go on" }}
+    on.press={hear_her_out()}
+  />
+}
+
+action hear_her_out() {
+  restart if running
+
+  session.play(:go_on)
+  if session.stage is :comparing(_) {
+    // It's still the same conversation, so the focus stays, and the page scrolls only if it has to.
+    Window.focus("go-on")
+    Window.scroll_into_view("reply")
+  } else {
+    await chapter.show_heading()
+  }
 }
