@@ -1,11 +1,10 @@
 // The teller and the listeners, whose faces follow the story as it's changed.
 import ../rules/game { Game }
 import ../rules/listeners
-import ../rules/mood { Mood }
+import ../rules/mood { Mood, mood_of }
 import ../rules/occasion { Listener, Occasion, age_at_visit }
 import ../rules/standing
 import ../rules/story { original }
-import ../script/reactions
 import ./brush { Brush }
 import ./cast
 import ./head { Face }
@@ -27,7 +26,7 @@ table face_for(mood: Mood) -> Face {
 }
 
 pub fn at_occasion(game: Game, occasion: Occasion) -> List<Sitter> {
-  mood = reactions.reaction(occasion, game.telling()).mood
+  mood = mood_of(occasion, game.telling())
   is_caught_out = occasion.audience().any(listener => is_objecting(game, occasion, listener))
   your_face = face_for(if is_caught_out { :pained } else { mood })
   you = Sitter { person: cast.you(occasion.age), x: your_seat, face: your_face }

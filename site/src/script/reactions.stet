@@ -1,17 +1,29 @@
-// How each asker takes the story.
-import ../rules/mood { Mood, mood_of }
+// What each asker says and does once the story has been told.
+import ../rules/life { Life }
 import ../rules/occasion { Occasion }
+import ../rules/standing
 import ../rules/story { Story }
 
-pub data Reaction { mood: Mood, text: Text }
+// What came of the telling on a past occasion.
+pub fn reaction(life: Life, occasion: Occasion) -> Text {
+  told = life.layers[Int(occasion)].told
 
-pub fn reaction(occasion: Occasion, told: Story, can_smile: Bool = true) -> Reaction {
-  polish = told.at(occasion.minds)
-  Reaction { mood: mood_of(occasion, told), text: outcomes(occasion, can_smile)[Int(polish)] }
+  // Only one reaction speaks of a smile, and it has to agree with Sam's face in the picture.
+  if occasion == :hospital
+      and told.ending == :polished
+      and not standing.impression_of(life, occasion, told, :sam).can_smile() {
+    return till_sunset("eyes closed")
+  }
+
+  usual_reaction(occasion, told)
+}
+
+fn usual_reaction(occasion: Occasion, told: Story) -> Text {
+  outcomes(occasion)[Int(told.at(occasion.minds))]
 }
 
 // What comes of the raw, the smoothed and the polished version, in that order.
-fn outcomes(occasion: Occasion, can_smile: Bool) -> [Text; 3] {
+fn outcomes(occasion: Occasion) -> [Text; 3] {
   match occasion {
     :tent => {
       // Nothing can be fully polished this early in life, here or on the date.
@@ -78,18 +90,12 @@ fn outcomes(occasion: Occasion, can_smile: Bool) -> [Text; 3] {
         + "comforting. It’s the last story you tell in that room.",
       "“Home, then,” says Sam. “That’s all right. Everyone has to go home.” You listen to the "
         + "gutters together until it gets light.",
-      "“Till sunset,” says Sam, eyes closed{if can_smile { ", smiling" } else { "" }}. You stay "
-        + "until yours is the only hand that’s holding on. You wouldn’t take back a word.",
+      till_sunset("eyes closed, smiling"),
     ]
   }
 }
 
-test "an asker reacts to the detail that they mind, and to no other" {
-  rain = story.original.changed(:ending, :smoothed)
-  expect reaction(:tent, rain).mood == :warm and reaction(:date, rain).mood == :pained
-  expect reaction(:tent, rain).text.starts_with("“Is that all?”")
-}
-
-test "only the drive home goes best with the truth" {
-  expect Occasion.all.filter(it => reaction(it, story.original).mood == :warm) == [Occasion.drive]
+fn till_sunset(look: Str) -> Text {
+  "“Till sunset,” says Sam, {look}. You stay until yours is the only hand that’s holding on. "
+    + "You wouldn’t take back a word."
 }

@@ -1,26 +1,26 @@
-import ../rules/samples { all_stories }
-import ../rules/story { Polish, original }
+import ../rules/samples { all_stories, life_of, rain }
+import ../rules/story { original }
 
-test "in every story, only the detail that the asker minds makes a difference" {
+test "in every story, only the detail that the asker minds changes the usual reaction" {
   occasion = each(Occasion.all)
   minded = occasion.minds
   for told in all_stories() {
-    expect reaction(occasion, told) == reaction(occasion, original.changed(minded, told.at(minded)))
+    expect usual_reaction(occasion, told)
+      == usual_reaction(occasion, original.changed(minded, told.at(minded)))
   }
 }
 
-// These are for the raw, the smoothed and the polished version.
-fn moods_at(occasion: Occasion) -> Text {
-  Polish.all.map(polish => reaction(occasion, Story.from_each(_ => polish)).mood.name).join(" ")
+test "a reaction is to what was told on that occasion" {
+  expect reaction(life_of([rain, original]), :tent).starts_with("“Is that all?”")
 }
 
-test moods_at {
-  :tent      => "pained warm warm"
-  :date      => "pained warm warm"
-  :interview => "pained unsure warm"
-  :wedding   => "pained warm unsure"
-  :bedtime   => "pained unsure warm"
-  :drive     => "warm unsure pained"
-  :farewell  => "pained unsure warm"
-  :hospital  => "pained unsure warm"
+test "only Sam's smile on the ward depends on what was heard before" {
+  occasion = each(Occasion.all)
+  for told in all_stories() {
+    life = life_of(List.filled(Int(occasion), original) + [told])
+    usual = usual_reaction(occasion, told)
+    is_unconvinced = occasion == :hospital and told.differences(original).size >= 2
+    expect reaction(life, occasion)
+      == if is_unconvinced { usual.replace(", smiling", "") } else { usual }
+  }
 }

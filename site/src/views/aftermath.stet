@@ -1,7 +1,6 @@
 // How a telling went down, and what it did to the memory.
 import ../rules/feel
 import ../rules/occasion { Occasion }
-import ../rules/standing
 import ../rules/story { Detail }
 import ../script/reactions
 import ../script/scenes
@@ -13,8 +12,6 @@ import ./chapter { GoOn, Heading }
 pub view Aftermath(occasion: Occasion) {
   live layer = session.life.layers[Int(occasion)]
   live sting = feel.sting(@layer.remembered)
-  live can_smile =
-    standing.impression_of(session.life, occasion, @layer.told, occasion.asker).can_smile()
   live unset_note = if session.life.next_occasion() is none {
     "Only words, and nobody will ask again."
   } else {
@@ -22,7 +19,7 @@ pub view Aftermath(occasion: Occasion) {
   }
 
   <Heading title={scenes.scene(occasion).title}/>
-  <p class="reaction">{reactions.reaction(occasion, @layer.told, can_smile: @can_smile).text}</p>
+  <p class="reaction">{reactions.reaction(session.life, occasion)}</p>
   <p class="aside">"{scenes.keeper_names(occasion)} will keep it exactly as you told it."</p>
   <ul class="changes">
     for detail in Detail.all {
