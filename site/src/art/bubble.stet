@@ -20,10 +20,10 @@ pub fn draw(brush: Brush, blend: Blend, coats: Int, time: F64, openness: F64 = 0
 }
 
 // The beads that lead from a head up to its bubble.
-pub fn draw_trail(brush: Brush, x: F64, y: F64, direction: F64) {
+pub fn draw_trail(brush: Brush, x: F64, y: F64) {
   for i in 0..3 {
     step = F64(i)
-    brush.disc(x + direction * step * 13.0, y - step * 17.0, 3.5 + step * 2.2, nacre[0])
+    brush.disc(x + step * 13.0, y - step * 17.0, 3.5 + step * 2.2, nacre[0])
   }
 }
 

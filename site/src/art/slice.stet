@@ -3,6 +3,7 @@
 import math { pi, tau }
 import ../rules/feel
 import ../rules/life { Life }
+import ../rules/occasion { Occasion }
 import ../rules/pearl { Ring, rings }
 import ../rules/story { Detail, Polish }
 import ../script/wording
@@ -69,7 +70,8 @@ pub fn draw(brush: Brush, life: Life, chosen: Ring, opened: F64, time: F64) {
     }
 
     draw_wedges(brush, life)
-    draw_years(brush, life)
+    draw_ages(brush)
+    for occasion in Occasion.all { draw_beads_and_cracks(brush, life, occasion) }
     brush.faded(
       2.0 - opened * 2.0,
       () => brush.at(opened * 460.0, 0.0, () => draw_whole(brush, life, time)),
@@ -110,24 +112,27 @@ fn draw_sheen(brush: Brush, time: F64) {
   })
 }
 
-fn draw_years(brush: Brush, life: Life) {
+fn draw_ages(brush: Brush) {
   brush.line("M0 {-core_radius - 8.0} V{8.0 - inner_radius(:skin)}", "#241c30", 26.0)
   brush.label("Edie", 0.0, 0.0, "#f1e9df", size: 18)
-  for ring in rings {
-    :telling(occasion) = ring else continue
-    radius = middle_radius(ring)
+  for occasion in Occasion.all {
+    radius = middle_radius(:telling(occasion))
     brush.label("{occasion.age}", -1.0, 1.0 - radius, "#f1e9df", size: 16)
-    for detail in life.replaced_at(occasion) {
-      angle = start_angle(detail) + wedge / 2.0
-      draw_bead(brush, angle.cos() * radius, angle.sin() * radius)
-    }
+  }
+}
 
-    // A crack runs along its ring, short of the middle of the wedge, where there may be a bead.
-    for detail in pearl.cracks_at(life, occasion) {
-      angle = start_angle(detail) + wedge / 4.0
-      (x, y) = (angle.cos() * radius, angle.sin() * radius)
-      brush.at(x, y, () => draw_crack(brush), turn: angle + pi / 2.0)
-    }
+fn draw_beads_and_cracks(brush: Brush, life: Life, occasion: Occasion) {
+  radius = middle_radius(:telling(occasion))
+  for detail in life.replaced_at(occasion) {
+    angle = start_angle(detail) + wedge / 2.0
+    draw_bead(brush, angle.cos() * radius, angle.sin() * radius)
+  }
+
+  // A crack runs along its ring, short of the middle of the wedge, where there may be a bead.
+  for detail in pearl.cracks_at(life, occasion) {
+    angle = start_angle(detail) + wedge / 4.0
+    (x, y) = (angle.cos() * radius, angle.sin() * radius)
+    brush.at(x, y, () => draw_crack(brush), turn: angle + pi / 2.0)
   }
 }
 

@@ -94,5 +94,5 @@ fn draw_room(brush: Brush, game: Game, time: F64) {
     rooms.draw_parlor(brush, time, () => company.draw(brush, company.at_visit(game), time))
   }
 
-  bubble.draw_trail(brush, company.your_seat + 58.0, 56.0, 1.0)
+  bubble.draw_trail(brush, company.your_seat + 58.0, 56.0)
 }

@@ -1,29 +1,18 @@
 // What listeners say when the story isn't the one that they heard.
 import ../rules/life { Admission }
 import ../rules/listeners { Hearing }
-import ../rules/occasion { Listener, Occasion }
+import ../rules/occasion { Listener }
 import ../rules/story { Detail, Polish }
 import ./scenes
 
 pub fn interruption(listener: Listener, hearing: Hearing) -> Text {
-  place = recalled(hearing.occasion)
+  place = scenes.place(hearing.occasion)
   match listener {
     :robin => "Hang on. That’s not how you told it {place}."
     :sam => "That’s funny, love. It was different {place}."
     :okafor => "Forgive me. That isn’t what you said {place}."
     :wren => "No. You’re telling it wrong. I remember how it went {place}."
   }
-}
-
-pub table recalled(occasion: Occasion) -> Str {
-  :tent      => "in the tent"
-  :date      => "on the first date"
-  :interview => "at the interview"
-  :wedding   => "at the wedding"
-  :bedtime   => "at bedtime"
-  :drive     => "in the car"
-  :farewell  => "at the party"
-  :hospital  => "on the ward"
 }
 
 pub table correction(detail: Detail, heard: Polish) -> Str {

@@ -16,8 +16,19 @@ pub fn audience_names(occasion: Occasion) -> Text {
 }
 
 // Sam hears the story on the ward, but won't live to keep it.
-pub fn keeper_names(occasion: Occasion) -> Text {
+pub fn survivor_names(occasion: Occasion) -> Text {
   if occasion == :hospital { name(:wren) } else { audience_names(occasion) }
+}
+
+pub table place(occasion: Occasion) -> Str {
+  :tent      => "in the tent"
+  :date      => "on the first date"
+  :interview => "at the interview"
+  :wedding   => "at the wedding"
+  :bedtime   => "at bedtime"
+  :drive     => "in the car"
+  :farewell  => "at the party"
+  :hospital  => "on the ward"
 }
 
 pub fn scene(occasion: Occasion) -> Scene {

@@ -20,7 +20,7 @@ pub view Aftermath(occasion: Occasion) {
 
   <Heading title={scenes.scene(occasion).title}/>
   <p class="reaction">{reactions.reaction(session.life, occasion)}</p>
-  <p class="aside">"{scenes.keeper_names(occasion)} will keep it exactly as you told it."</p>
+  <p class="aside">"{scenes.survivor_names(occasion)} will keep it exactly as you told it."</p>
   <ul class="changes">
     for detail in Detail.all {
       told = @layer.told.at(detail)

@@ -113,7 +113,7 @@ test "on the ward, Sam dies after Laughter, and isn't said to keep it" {
 
 test "each occasion says who will keep the story, however it went down" {
   set_time_limit(120s)
-  keepers = [
+  survivors = [
     "Robin",
     "Sam",
     "Mrs. Okafor",
@@ -124,7 +124,7 @@ test "each occasion says who will keep the story, however it went down" {
     "Wren",
   ]
   tab = open()
-  for i, names in keepers {
+  for i, names in survivors {
     for polish in Polish.all {
       told = original.changed(Occasion.all[i].minds, polish)
       load(tab, polished_toward(told, i + 1))

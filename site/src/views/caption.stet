@@ -1,7 +1,6 @@
 // The words that go with the picture, which tell the same story.
 import ../rules/pearl { Ring }
 import ../rules/story { Detail }
-import ../script/objections
 import ../script/scenes
 import ../script/wording
 import ../session
@@ -17,8 +16,7 @@ live title: Text = match session.stage {
 fn title_of(ring: Ring) -> Text {
   match ring {
     :core => "As Edie saw it"
-    :telling(occasion) =>
-      "As told to {scenes.audience_names(occasion)} {objections.recalled(occasion)}"
+    :telling(occasion) => "As told to {scenes.audience_names(occasion)} {scenes.place(occasion)}"
     :skin => "As you remember it"
   }
 }

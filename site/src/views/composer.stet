@@ -3,7 +3,6 @@ import ../rules/feel { Feel }
 import ../rules/listeners
 import ../rules/occasion { Listener, Occasion }
 import ../rules/story { Detail, Polish, Story }
-import ../script/objections
 import ../script/scenes
 import ../script/standings
 import ../script/wording
@@ -30,13 +29,14 @@ table initial(listener: Listener) -> Str {
 fn familiarity(listener: Listener) -> Text {
   name = scenes.name(listener)
   hearing = listeners.last_hearing(session.life, listener) else return "{name} has never heard it."
-  "{name} heard it {objections.recalled(hearing.occasion)}."
+  "{name} heard it {scenes.place(hearing.occasion)}."
 }
 
 pub view Composer(occasion: Occasion, draft: Story) {
   live scene = scenes.scene(occasion)
   live stretches = feel.stretches_left(session.life, draft)
-  live keepers = Listener.all.filter(it => listeners.last_hearing(session.life, it) is not none)
+  live past_listeners =
+    Listener.all.filter(it => listeners.last_hearing(session.life, it) is not none)
 
   <Heading title={@scene.title}/>
   <p>{@scene.setting}</p>
@@ -58,10 +58,10 @@ pub view Composer(occasion: Occasion, draft: Story) {
       </div>
     }
   </div>
-  if not @keepers.is_empty() {
+  if not @past_listeners.is_empty() {
     <p class="keepers-key">
       "Kept by"
-      for listener in @keepers {
+      for listener in @past_listeners {
         " " <span><Initial listener={listener}/>" {scenes.name(listener)}"</span>
       }
     </p>
