@@ -5,6 +5,7 @@
 :root {
   --serif: "Iowan Old Style", Palatino, Georgia, "Liberation Serif", serif;
   --font-heading: var(--serif);
+  --small-print: 0.85rem var(--font-sans);
   --night: #17141f;
   --paper: #f1e9df;
   --faint: #aca2b8;
@@ -97,7 +98,7 @@ figcaption { margin-top: 0.9rem; color: inherit }
 
 .gold-note, .contrast-note {
   margin-top: 0.4rem;
-  font: 0.85rem var(--font-sans);
+  font: var(--small-print);
   color: var(--faint);
 }
 
@@ -154,13 +155,13 @@ blockquote p { margin: 0; font: italic 1.2rem / 1.3 var(--serif) }
 .chapter > footer { display: flex; align-items: center; gap: 1rem }
 
 .chapter > footer p, .chapter > :is(.aside, .keepers-key) {
-  font: 0.85rem var(--font-sans);
+  font: var(--small-print);
   color: var(--faint);
 }
 
 /* How the listeners stand */
 
-.standings { display: grid; gap: 0.25rem; font: 0.85rem var(--font-sans); color: var(--faint) }
+.standings { display: grid; gap: 0.25rem; font: var(--small-print); color: var(--faint) }
 .standings ul { display: grid; margin: 0; padding: 0; list-style: none }
 .standings ul:has(.reasons) { gap: 0.6rem }
 .standings :is(p, li) { margin: 0 }
@@ -169,7 +170,7 @@ blockquote p { margin: 0; font: italic 1.2rem / 1.3 var(--serif) }
 
 /* Choosing a version of each detail */
 
-.chapter > .doubt { margin-top: -0.5rem; font: 0.85rem var(--font-sans); color: var(--rose) }
+.chapter > .doubt { margin-top: -0.5rem; font: var(--small-print); color: var(--rose) }
 .details { margin-inline: -0.5rem }
 
 .detail {
@@ -189,7 +190,8 @@ blockquote p { margin: 0; font: italic 1.2rem / 1.3 var(--serif) }
 
 .hint { grid-column: 2 / -1; font: italic 1rem / 1.3 var(--serif); color: var(--rose) }
 
-.version, .as-heard button {
+/* A choice is a button that changes the draft: a version, or "As Robin heard it". */
+.choice {
   position: relative;
   display: flex;
   flex-direction: column;
@@ -206,21 +208,24 @@ blockquote p { margin: 0; font: italic 1.2rem / 1.3 var(--serif) }
   white-space: normal;
 }
 
-:is(.version, .as-heard) small { font: 0.68rem var(--font-sans); color: inherit; opacity: 0.75 }
+.choice small { font: 0.68rem var(--font-sans); color: inherit; opacity: 0.75 }
 .version.stretch { border-style: dashed }
 .version.rehearsed { border-color: var(--gold); color: var(--gold) }
-.version:enabled:hover, .as-heard button:hover { border-color: var(--paper) }
+
+/* The rules below outrank `.choice:hover`, so a chosen version has to ask for this edge by name. */
+.choice:hover, .version[aria-pressed="true"]:hover { border-color: var(--paper) }
+
 .version:disabled { border-color: #3a334880; opacity: 1 }
 .version:disabled > span { opacity: 0.5 }
 .version:disabled > small { opacity: 0.38 }
 
-.version[aria-pressed="true"] {
+.choice[aria-pressed="true"] {
   border-color: transparent;
-  background: var(--gold);
+  background: var(--paper);
   color: var(--night);
 }
 
-.version.remembered[aria-pressed="true"] { background: var(--paper) }
+.version:not(.remembered)[aria-pressed="true"] { background: var(--gold) }
 
 .smudge {
   width: 55%;
@@ -253,13 +258,7 @@ blockquote p { margin: 0; font: italic 1.2rem / 1.3 var(--serif) }
 /* Choosing all of a listener's version */
 
 .as-heard { display: grid; grid-template-columns: repeat(2, minmax(0, 1fr)); gap: 0.35rem }
-.as-heard button { min-height: 2.5rem; padding: 0.15rem 0.3rem }
-
-.as-heard button[aria-pressed="true"] {
-  border-color: transparent;
-  background: var(--paper);
-  color: var(--night);
-}
+.as-heard .choice { min-height: 2.5rem; padding: 0.15rem 0.3rem }
 
 /* On a laptop their row comes out of the gaps, so that "Tell it this way" stays in view. */
 @media (width >= 56rem) and (height >= 37rem) {
@@ -348,6 +347,13 @@ canvas.sliced { cursor: crosshair; touch-action: pan-y }
    picture stays in view above them, and leaves room for the masthead, a title and a few lines. */
 @media (width < 56rem) or (height < 37rem) {
   main {
+    /* The masthead and the picture have the first two rows. */
+    --rows-above-chapter: 2;
+
+    /* The prologue has a row for each of its parts, and one for the caption. It has six parts
+       when it warns of a save that can't be read. Count again if prologue.stet gets more. */
+    --prologue-rows: 7;
+
     --column: min(100vw - 2rem, clamp(18rem, (100svh - 18.5rem) * 4 / 3, 36rem));
     grid-template-columns: minmax(0, var(--column));
     gap: 0 1.25rem;
@@ -380,22 +386,37 @@ canvas.sliced { cursor: crosshair; touch-action: pan-y }
   /* There's room for the longest story, or a shorter one would scroll the choices under a finger. */
   main:has(.details, .sliced) figcaption { min-height: 15rem }
 
-  /* The prologue needs its story before you go on, so it leaves a row for it after one paragraph. */
-  main:has(.rules) .chapter { display: grid; grid-template-rows: subgrid; grid-row-end: span 7 }
-  main:has(.rules) .chapter::before { content: ""; grid-row: 3 }
-  main:has(.rules) .go-on { justify-self: start }
-  main:has(.rules) figcaption { position: relative; grid-row: 5; margin-block: 0.5rem }
+  /* The prologue needs its story before you go on. So it shares the page's rows, and its ::before
+     keeps one free for the caption, after the heading and the first paragraph. */
+  main.prologue { --caption-row: 3 }
+  .prologue .chapter::before { content: ""; grid-row: var(--caption-row) }
+  .prologue .go-on { justify-self: start }
+
+  .prologue .chapter {
+    display: grid;
+    grid-template-rows: subgrid;
+    grid-row-end: span var(--prologue-rows);
+  }
+
+  .prologue figcaption {
+    position: relative;
+    grid-row: calc(var(--rows-above-chapter) + var(--caption-row));
+    margin-block: 0.5rem;
+  }
 
   .story { font-size: 1rem }
   .detail { grid-template-columns: 3.6rem repeat(3, minmax(0, 1fr)) }
-  .version, .as-heard button { font-size: 0.92rem }
+  .choice { font-size: 0.92rem }
 }
 
 /* Sideways, the picture stays beside the words. */
 @media (width >= 40rem) and (height < 37rem) {
   main {
     grid-template-columns: minmax(0, calc((100svh - 5rem) * 4 / 3)) minmax(0, 30rem);
-    grid-template-rows: repeat(9, auto) 1fr;
+
+    /* The picture spans to the last row, so there are enough for the prologue, which has the most.
+       One more takes up any height that's left over. */
+    grid-template-rows: repeat(calc(var(--rows-above-chapter) + var(--prologue-rows)), auto) 1fr;
   }
 
   main > header { flex-wrap: nowrap }
@@ -426,11 +447,11 @@ canvas.sliced { cursor: crosshair; touch-action: pan-y }
   .comparison mark { margin-inline: -0.15em }  /* So a cell wraps alike, marked or not. */
   .gold-note { display: none }
   .contrast-note { display: block }
-  :is(.version, .as-heard button):enabled small { opacity: 1 }
+  .choice:enabled small { opacity: 1 }
   .go-on { padding-inline: calc(1.5rem - 2px); border: 2px solid }
 
   /* A chosen button keeps its own fill, which is faint on a light page. */
-  :is(.version, .as-heard button)[aria-pressed="true"] {
+  .choice[aria-pressed="true"] {
     forced-color-adjust: none;
     border-color: CanvasText;
     box-shadow: inset 0 0 0 2px CanvasText;

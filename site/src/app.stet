@@ -29,7 +29,7 @@ spec fn keeps_every_telling(seen: Game?, next: Game) -> Bool {
 }
 
 view Page() {
-  <main id="top" class="dark">
+  <main id="top" class="dark" class.prologue={session.stage == :picnic}>
     <Masthead/>
     <figure>
       <Picture/>

@@ -36,6 +36,7 @@ view Shortcut(listener: Listener, heard: Story, draft: Story) {
   live caveat = exception(heard)
 
   <button
+    class="choice"
     aria-label={@label}
     aria-description={@caveat}
     aria-pressed={draft == heard}

@@ -92,7 +92,7 @@ view Version(draft: Story, detail: Detail, polish: Polish) {
   }
 
   <button
-    class="version {@felt.name}"
+    class="choice version {@felt.name}"
     aria-label={if @felt == :forgotten { "Something else" } else { @gist }}
     aria-description="{describe(@felt)}{@kept_by}"
     aria-pressed={draft.at(detail) == polish}

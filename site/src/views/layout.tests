@@ -74,6 +74,18 @@ test "on a phone, each press of the rainy life shows the picture and the new wor
   screen.go_on("Slice the pearl")
 }
 
+test "on a phone, the prologue's parts follow one another, with the caption after the second" {
+  tab = open_at(each((320, 568), (667, 375))).tab
+  is_unreadable = each(false, true)
+  if is_unreadable { tab.store(:local, "pearl", "?") }
+  var parts = tab.bounding_boxes(css(".chapter > *"))
+  expect parts.size == if is_unreadable { 6 } else { 5 }
+  parts.insert(2, tab.bounding_box(css("figcaption")))
+  for i in 1..parts.size {
+    expect parts[i].x == parts[0].x and parts[i].y >= parts[i - 1].y + parts[i - 1].height
+  }
+}
+
 test "on a phone, Robin can be seen to interrupt at the wedding" {
   screen = open_at((375, 553))
   load(screen.tab, game_after([rain; 3]))

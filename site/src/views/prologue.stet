@@ -1,3 +1,5 @@
+// The picnic has just happened. In a small window, style.css gives each part of this view a row and
+// puts the caption after the second, so keep `--prologue-rows` and `--caption-row` there in step.
 import ../session
 import ./chapter { GoOn, Heading }
 import ./starting_over { StartOver }
