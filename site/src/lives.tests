@@ -1,16 +1,10 @@
 // Whole stretches of a life, in which standings, owning up and cracks all meet.
 import test_tabs { BrowserTab, css }
-import ./playing { load, offers_to, open, standings_shown, tell, tell_and_go_on }
-import ./rules/samples { dare, eager_start, game_after, rain }
-import ./rules/story { Story, original }
+import ./playing { begin_telling, offers_to, open_after, standings_shown, tell, tell_and_go_on }
+import ./rules/samples { dare, eager_start, rain }
+import ./rules/story { original }
 
 with test_tabs
-
-fn open_after(tellings: [Story]) -> BrowserTab {
-  tab = open()
-  load(tab, game_after(tellings))
-  tab
-}
 
 fn go_on_to_the_pearl(tab: BrowserTab) {
   while not tab.is_visible("Be twelve again") { tab.click(css(".go-on")) }
@@ -154,7 +148,7 @@ test "a life that owns up on the drive and at the party has them on its rings, o
 test "giving way can make a third change, which survives a reload and is only words so far" {
   set_time_limit(120s)
   tab = open_after(eager_start)
-  for button in ["Both of us", "Rain", "Tell it this way"] { tab.click(button) }
+  begin_telling(tab, ["Both of us", "Rain"])
   expect tab.has_text(css(".chapter"), "You can own up only once")
   tab.click("Give way to Sam: Why")
   expect not tab.has_text(css(".chapter"), "You can own up only once")

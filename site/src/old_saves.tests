@@ -1,7 +1,7 @@
 // Saves from before there were standings. They're written out here as that page wrote them.
 import json
 import test_tabs { BrowserTab, css }
-import ./playing { open, standings_shown }
+import ./playing { open, standings_shown, versions_chosen }
 import ./rules/samples { dropped_and_rain, eager_life }
 import ./rules/story { Story, original }
 
@@ -22,11 +22,10 @@ test "an old draft with a stretch too many starts again from memory, and can be 
   tab = open_old_save([original; 3], `{"composing":` + json.encode(dropped_and_rain) + "}")
   expect tab.texts(css("h2")) == ["The wedding"]
   expect tab.is_visible("Robin and Sam are wary, so you have one stretch instead of two.")
-  chosen = css(".version[aria-pressed=true] > :first-child")
-  expect tab.texts(chosen) == ["Envy", "Me", "Flung", "Blamed Colin", "Howling"]
+  expect versions_chosen(tab) == "Envy, Me, Flung, Blamed Colin, Howling"
   tab.click("Rain")
   tab.reload()
-  expect tab.texts(chosen) == ["Envy", "Me", "Flung", "Blamed Colin", "Rain"]
+  expect versions_chosen(tab) == "Envy, Me, Flung, Blamed Colin, Rain"
 }
 
 test "an old draft that was interrupted is kept, with a forecast" {

@@ -1,7 +1,9 @@
 // Steps that the page tests share.
 import json
 import test_tabs { BrowserTab, css, open_blank_tab }
-import ./rules/game { Game, Move }
+import ./rules/game { Game }
+import ./rules/samples { game_after, mixed_life }
+import ./rules/story { Story }
 
 // Painting is most of what a test costs, so this tab gets few frames.
 pub fn open() -> BrowserTab {
@@ -13,6 +15,14 @@ pub fn open() -> BrowserTab {
 
 // The page takes this up as it would another tab's save.
 pub fn load(tab: BrowserTab, game: Game) { tab.store(:local, "pearl", json.encode(game)) }
+
+pub fn open_on(game: Game) -> BrowserTab {
+  tab = open()
+  load(tab, game)
+  tab
+}
+
+pub fn open_after(tellings: [Story]) -> BrowserTab { open_on(game_after(tellings)) }
 
 // A target for each button that can be pressed, so that a test also covers any that's added later.
 pub fn buttons(tab: BrowserTab) -> List<Text> { buttons_in(tab, "main") }
@@ -44,16 +54,25 @@ pub fn start() -> BrowserTab {
   tab
 }
 
-// Tells the story with these versions, and stands by it if anyone objects.
-pub fn tell(tab: BrowserTab, versions: [Str]) {
+// Tells the story with these versions, as far as any interruption.
+pub fn begin_telling(tab: BrowserTab, versions: [Str]) {
   for version in versions { tab.click(version) }
   tab.click("Tell it this way")
+}
+
+// Tells the story with these versions, and stands by it if anyone objects.
+pub fn tell(tab: BrowserTab, versions: [Str]) {
+  begin_telling(tab, versions)
   if tab.is_visible("Stick to your story") { tab.click("Stick to your story") }
 }
 
 pub fn tell_and_go_on(tab: BrowserTab, versions: [Str]) {
   tell(tab, versions)
   tab.click("Let the years pass")
+}
+
+pub fn versions_chosen(tab: BrowserTab) -> Text {
+  tab.texts(css(".version[aria-pressed=true] > span")).join(", ")
 }
 
 // Each of a listener's objections, with the buttons beside it.
@@ -63,37 +82,9 @@ pub fn offers_to(tab: BrowserTab, name: Str) -> List<Text> {
 
 pub fn standings_shown(tab: BrowserTab) -> List<Text> { tab.texts(css(".standings strong")) }
 
-// What's chosen on each occasion of a life in which every detail ends up with a different history.
-// The reason is fully polished, and the ending and the culprit are smoothed. The cake is changed
-// twice, but not twice running, and the answer only in the last telling.
-const mixed_life: List<List<Move>> = [
-  [:choose(:ending, :smoothed)],
-  [:choose(:ending, :smoothed), :choose(:why, :smoothed)],
-  [:choose(:why, :smoothed)],
-  [:choose(:deed, :smoothed)],
-  [:choose(:who, :smoothed)],
-  [:choose(:who, :smoothed), :choose(:why, :polished), :choose(:deed, :smoothed)],
-  [:choose(:why, :polished)],
-  [:choose(:answer, :smoothed)],
-]
-
-// Opens the page on a save of that life, with Edie at the door.
-pub fn grow_old() -> BrowserTab {
-  var game = Game()
-  for moves in mixed_life {
-    game.play(:go_on)
-    for move in moves { game.play(move) }
-    while game.stage != :told { game.play(:go_on) }
-  }
-
-  game.play(:go_on)
-  tab = open()
-  load(tab, game)
-  tab
-}
-
+// Opens the page on the mixed life, and hears Edie out.
 pub fn slice_the_pearl() -> BrowserTab {
-  tab = grow_old()
+  tab = open_after(mixed_life)
   tab.click("Tell her the truth")
   for _ in 0..4 { tab.click("Go on") }
   tab.click("Slice the pearl")

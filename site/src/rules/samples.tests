@@ -1,5 +1,5 @@
 // Stories and lives that several files' tests use.
-import ./game { Game, Stage }
+import ./game { Game, Move, Stage }
 import ./life { Life }
 import ./story { Detail, Polish, Story, original }
 
@@ -25,23 +25,53 @@ pub const brazen_life: List<Story> = [
   Story { ..both_and_dropped, ending: :smoothed },
 ] + List.filled(4, both_and_dropped)
 
+// Every detail ends up with a different history. The reason is fully polished, and the ending and
+// the culprit are smoothed. The cake is changed twice, but not twice running, and the answer only
+// in the last telling.
+pub const mixed_life: List<Story> = [
+  rain,
+  dare_and_rain,
+  dare_and_rain,
+  Story { ..dare_and_rain, deed: :smoothed },
+  Story { ..dare_and_rain, who: :smoothed },
+  Story { ..wasps, who: :smoothed, deed: :smoothed, ending: :smoothed },
+  Story { ..wasps, who: :smoothed, ending: :smoothed },
+  Story { ..wasps, who: :smoothed, answer: :smoothed, ending: :smoothed },
+]
+
+// These are just recorded, so they needn't be stories that a player could have chosen.
 pub fn life_of(tellings: [Story]) -> Life {
   var life = Life()
   for told in tellings { life.tell(told) }
   life
 }
 
-// Tells these stories by a player's own moves, and goes on to whatever comes next.
-pub fn game_after(tellings: [Story]) -> Game {
-  var game = Game()
+// Goes on to this stage, changing nothing more and sticking to every story.
+pub fn gone_on_to(take game: Game, stage: Stage) -> Game {
+  while game.stage != stage { game.play(:go_on) }
+  game
+}
+
+pub fn sliced(take game: Game) -> Game { gone_on_to(game, :sliced) }
+
+// Goes on to the next occasion, chooses as much of a story as is on offer, and tells it.
+fn tell_next(take game: Game, wanted: Story) -> Game {
   game.play(:go_on)
+  for detail in Detail.all { game.play(:choose(detail, wanted.at(detail))) }
+  gone_on_to(game, :told)
+}
+
+// Tells these stories by a player's own moves, goes on to what comes next, and makes `then`'s
+// moves.
+pub fn game_after(tellings: [Story], then: [Move] = []) -> Game {
+  var game = Game()
   for told in tellings {
-    for detail in Detail.all { game.play(:choose(detail, told.at(detail))) }
-    while game.stage != :told { game.play(:go_on) }
+    game = tell_next(game, told)
     expect game.life.last_told() == told
-    game.play(:go_on)
   }
 
+  game.play(:go_on)
+  for move in then { game.play(move) }
   game
 }
 
@@ -49,13 +79,9 @@ pub fn game_after(tellings: [Story]) -> Game {
 pub fn polished_toward(goal: Story, count: Int) -> Game {
   var game = Game()
   for _ in 0..count {
-    game.play(:go_on)
     memory = game.life.memory()
-    for detail in memory.differences(goal) {
-      game.play(:choose(detail, Polish.all[Int(memory.at(detail)) + 1]))
-    }
-
-    while game.stage != :told { game.play(:go_on) }
+    a_step_nearer = Story.from_each(it => Polish.all[min(Int(memory.at(it)) + 1, Int(goal.at(it)))])
+    game = tell_next(game, a_step_nearer)
   }
 
   game
@@ -99,17 +125,8 @@ pub fn every_screen() -> List<Game> {
 
 // Robin and Sam each have two objections to Dropped, of which one can be owned up to.
 pub fn eager_wedding() -> Game {
-  var game = game_after(eager_start)
-  game.play(:choose(:deed, :smoothed))
-  game.play(:go_on)
-  game
+  game_after(eager_start, then: [:choose(:deed, :smoothed), :go_on])
 }
 
 // Rain is told in the tent and on the first date, and is the memory from then on.
 pub fn rainy_pearl() -> Game { sliced(game_after([rain; 8])) }
-
-// Goes on to the end, changing nothing more.
-pub fn sliced(take game: Game) -> Game {
-  while game.stage != :sliced { game.play(:go_on) }
-  game
-}

@@ -1,5 +1,5 @@
 import test_tabs { css }
-import ../playing { load, open, tell }
+import ../playing { load, open, open_after, tell }
 import ../rules/samples { game_after, polished_toward, rain }
 import ../rules/story { Polish, original }
 
@@ -104,8 +104,7 @@ test "on the ward, Sam reacts to the ending" {
 }
 
 test "on the ward, Sam dies after Laughter, and isn't said to keep it" {
-  tab = open()
-  load(tab, game_after([rain; 7]))
+  tab = open_after([rain; 7])
   tell(tab, ["Laughter"])
   expect tab.has_text(css(".reaction"), "yours is the only hand that’s holding on")
   expect tab.texts(css(".aside")) == ["Wren will keep it exactly as you told it."]
@@ -134,8 +133,7 @@ test "each occasion says who will keep the story, however it went down" {
 }
 
 test "Sam is said to smile at Laughter, unless Sam counted a second difference" {
-  tab = open()
-  load(tab, game_after([rain; 7]))
+  tab = open_after([rain; 7])
   tell(tab, ["Laughter"])
   expect tab.has_text(css(".reaction"), "says Sam, eyes closed, smiling. You stay")
   load(tab, game_after([rain; 7]))

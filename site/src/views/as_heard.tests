@@ -1,6 +1,6 @@
 import json
 import test_tabs { BrowserTab, css }
-import ../playing { load, offers_to, open, standings_shown }
+import ../playing { load, offers_to, open, open_after, standings_shown, versions_chosen }
 import ../rules/samples { both, dare, dare_and_rain, dropped, eager_start, game_after, rain }
 import ../rules/story { original }
 import ./looking { hold_still, versions_drawn }
@@ -12,19 +12,9 @@ const as_sam = "As Sam heard it"
 const as_okafor = "As Mrs. Okafor heard it"
 const as_wren = "As Wren heard it"
 
-fn open_after(tellings: [Story]) -> BrowserTab {
-  tab = open()
-  load(tab, game_after(tellings))
-  tab
-}
-
 fn offered(tab: BrowserTab) -> List<Text> { tab.texts(css(".as-heard button")) }
 
 fn pressed(tab: BrowserTab) -> List<Text> { tab.texts(css(".as-heard [aria-pressed=true]")) }
-
-fn chosen(tab: BrowserTab) -> Text {
-  tab.texts(css(".version[aria-pressed=true] > span")).join(", ")
-}
 
 test "in a life that changes nothing, each button is already pressed, and does nothing" {
   set_time_limit(120s)
@@ -67,20 +57,22 @@ test "a press chooses that listener's version, which is drawn, written out and s
   expect offered(tab) == [as_robin, as_sam] and pressed(tab).is_empty()
   for is_reload in [false, false, true] {
     if is_reload { tab.reload() } else { tab.click(as_robin) }
-    expect chosen(tab) == "Envy, Me, Flung, Blamed Colin, Rain" and pressed(tab) == [as_robin]
-    expect versions_drawn(tab, :bubble) == chosen(tab)
+    expect versions_chosen(tab) == "Envy, Me, Flung, Blamed Colin, Rain"
+      and pressed(tab) == [as_robin]
+    expect versions_drawn(tab, :bubble) == versions_chosen(tab)
     expect tab.texts(css(".story mark")) == ["it rained, and we all went home"]
     expect tab.is_visible("You have the nerve for 1 stretch.")
   }
 
   tab.click(as_sam)
-  expect chosen(tab) == "A dare, Me, Flung, Blamed Colin, Howling" and pressed(tab) == [as_sam]
+  expect versions_chosen(tab) == "A dare, Me, Flung, Blamed Colin, Howling"
+    and pressed(tab) == [as_sam]
 }
 
 test "a press replaces what was chosen, and shows as pressed however the draft came to match" {
   tab = open_after(eager_start)
   for target in ["Both of us", "Dropped", as_sam] { tab.click(target) }
-  expect chosen(tab) == "A dare, Me, Flung, Blamed Colin, Howling"
+  expect versions_chosen(tab) == "A dare, Me, Flung, Blamed Colin, Howling"
   tab.click("Dropped")
   expect pressed(tab).is_empty() and tab.attribute(as_sam, "aria-pressed") == "false"
   tab.click("Flung")
@@ -101,7 +93,7 @@ test "told as Robin heard it, only Sam objects" {
 test "a press leaves the memory alone, and telling it twice running then changes it" {
   tab = open_after([original, original, original, original, both])
   tab.click(as_wren)
-  expect chosen(tab) == "Envy, Both of us, Flung, Blamed Colin, Howling"
+  expect versions_chosen(tab) == "Envy, Both of us, Flung, Blamed Colin, Howling"
   expect tab.texts(css("[aria-label=Who] .remembered > span")) == ["Me"]
   tab.click("Tell it this way")
   expect tab.texts(css(".changes li"))
@@ -112,9 +104,9 @@ test "a press leaves the memory alone, and telling it twice running then changes
 test "a listener's version is the latest that they heard" {
   tab = open_after(eager_start + [dropped, both, original])
   tab.click(as_okafor)
-  expect chosen(tab) == "Envy, Me, Flung, Kept quiet, Howling"
+  expect versions_chosen(tab) == "Envy, Me, Flung, Kept quiet, Howling"
   tab.click(as_robin)
-  expect chosen(tab) == "Envy, Me, Dropped, Blamed Colin, Howling"
+  expect versions_chosen(tab) == "Envy, Me, Dropped, Blamed Colin, Howling"
   tab.click("Tell it this way")
   expect tab.texts(css("cite")) == ["Mrs. Okafor"]
   expect standings_shown(tab) == ["Mrs. Okafor: open to cold", "Robin: fond to close"]
@@ -144,18 +136,18 @@ test "a button that can't choose it all says so, chooses the rest, and isn't pre
     tab.click("Dropped")
     for _ in 0..2 {
       tab.click(as_robin)
-      expect chosen(tab) == expected and pressed(tab).is_empty()
+      expect versions_chosen(tab) == expected and pressed(tab).is_empty()
     }
 
     tab.reload()
-    expect chosen(tab) == expected
+    expect versions_chosen(tab) == expected
   }
 }
 
 test "a forgotten version isn't brought back, even though its listener then interrupts" {
   tab = open_after([rain, dare, dare])
   tab.click(as_robin)
-  expect chosen(tab) == "A dare, Me, Flung, Blamed Colin, Rain" and pressed(tab).is_empty()
+  expect versions_chosen(tab) == "A dare, Me, Flung, Blamed Colin, Rain" and pressed(tab).is_empty()
   expect offered(tab)[0] == "{as_robin} except what’s forgotten"
   tab.click("Tell it this way")
   expect offers_to(tab, "Robin") == ["You said you envied her bicycle. Give way"]

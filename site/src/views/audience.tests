@@ -1,5 +1,5 @@
 import test_tabs { BrowserTab, css }
-import ../playing { load, open, standings_shown, tell }
+import ../playing { load, open, open_on, standings_shown, tell }
 import ../rules/samples { brazen_life, eager_wedding, game_after }
 import ../rules/story { original }
 
@@ -29,8 +29,7 @@ test "each occasion gives its listeners' standings, and their next hearing if th
 }
 
 test "the forecast follows each owning up and survives a reload, and then comes true" {
-  tab = open()
-  load(tab, eager_wedding())
+  tab = open_on(eager_wedding())
   expect tab.is_visible("If you finish now")
   expect standings_shown(tab) == ["Robin: still fond", "Sam: fond to open"]
   tab.click("Own up to Robin: The ending")

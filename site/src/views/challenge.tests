@@ -1,6 +1,8 @@
 import random
 import test_tabs { BrowserTab, css }
-import ../playing { buttons, load, offers_to, open, standings_shown, start, tell_and_go_on }
+import ../playing {
+  begin_telling, buttons, load, offers_to, open, open_after, standings_shown, start, tell_and_go_on,
+}
 import ../rules/game { Game }
 import ../rules/occasion { Listener, Occasion }
 import ../rules/samples { both, dare, dare_and_rain, dropped, quiet, rain }
@@ -15,8 +17,7 @@ fn interrupted_wedding() -> BrowserTab {
   tell_and_go_on(tab, ["Rain"])
   tell_and_go_on(tab, ["Rain", "A dare"])
   expect tab.texts(css(".aside")) == ["Robin heard it in the tent. Sam heard it on the first date."]
-  tab.click("A dare")
-  tab.click("Tell it this way")
+  begin_telling(tab, ["A dare"])
   tab
 }
 
@@ -60,7 +61,8 @@ test "once everyone is satisfied, the story can be finished" {
 }
 
 test "giving way leaves the focus on the chapter, and owning up moves it to the heading" {
-  tab = tell_after(samples.eager_start, ["Dropped"])
+  tab = open_after(samples.eager_start)
+  begin_telling(tab, ["Dropped"])
   tab.press_in("Give way to Robin: The cake", "enter")
   expect tab.is_focused(css(".chapter")) and not tab.is_focused(css("h2"))
   tab.press_in("Own up to Robin: The ending", "enter")
@@ -77,19 +79,12 @@ test "a double click gives way on one detail" {
 // Nothing here is told twice running, and nobody hears the same version twice.
 const restless_life = [rain, dare, quiet, dropped, both, rain, dare]
 
-fn tell_after(tellings: [Story], versions: [Str]) -> BrowserTab {
-  tab = open()
-  load(tab, samples.game_after(tellings))
-  for version in versions { tab.click(version) }
-  tab.click("Tell it this way")
-  tab
-}
-
 // All that's said in the room, in order.
 fn outcry(tab: BrowserTab) -> List<Text> { tab.texts(css("blockquote, q")) }
 
 test "on the drive home, Wren holds you to the bedtime story" {
-  tab = tell_after(restless_life[..5], ["Rain"])
+  tab = open_after(restless_life[..5])
+  begin_telling(tab, ["Rain"])
   expect tab.texts(css("h2")) == ["The drive home"]
   expect outcry(tab) == [
     "“No. You’re telling it wrong. I remember how it went at bedtime.” Wren",
@@ -107,7 +102,8 @@ test "on the drive home, Wren holds you to the bedtime story" {
 }
 
 test "at the farewell party, Mrs. Okafor has the interview and Robin has the wedding" {
-  tab = tell_after(restless_life[..6], ["A dare"])
+  tab = open_after(restless_life[..6])
+  begin_telling(tab, ["A dare"])
   expect tab.texts(css("h2")) == ["The farewell party"]
   expect outcry(tab) == [
     "“Forgive me. That isn’t what you said at the interview.” Mrs. Okafor",
@@ -128,7 +124,8 @@ test "at the farewell party, Mrs. Okafor has the interview and Robin has the wed
 }
 
 test "on the ward, Sam has the wedding and Wren has the drive home" {
-  tab = tell_after(restless_life, ["Kept quiet"])
+  tab = open_after(restless_life)
+  begin_telling(tab, ["Kept quiet"])
   expect tab.texts(css("h2")) == ["The ward"]
   expect outcry(tab) == [
     "“That’s funny, love. It was different at the wedding.” Sam",
@@ -156,12 +153,14 @@ test "nobody objects to the lie that they heard, whatever was told to others" {
     else => [dare, both, quiet, rain, dropped, rain, dare]
   }
 
-  tab = tell_after(tellings, ["Rain"])
+  tab = open_after(tellings)
+  begin_telling(tab, ["Rain"])
   expect outcry(tab).is_empty() and tab.is_visible("Let the years pass")
 }
 
 test "a guest objects by herself, even when you tell just what you remember" {
-  tab = tell_after([original, original, original, original, original, rain, original], [])
+  tab = open_after([original, original, original, original, original, rain, original])
+  begin_telling(tab, [])
   expect outcry(tab) == [
     "“No. You’re telling it wrong. I remember how it went in the car.” Wren",
     "You said it rained.",
@@ -212,7 +211,8 @@ test "each of the 15 versions is quoted as it was heard, and is told again if yo
 
 test "you can own up to what you remember, if they heard it smoother, and only once" {
   set_time_limit(120s)
-  tab = tell_after(samples.eager_start, ["Dropped"])
+  tab = open_after(samples.eager_start)
+  begin_telling(tab, ["Dropped"])
   river = "You said it went in the river. Give way"
   expect offers_to(tab, "Robin") == [river, "You said it rained. Own up Give way"]
   expect offers_to(tab, "Sam") == ["You said it was a dare. Own up Give way", river]
@@ -233,7 +233,8 @@ test "you can own up to what you remember, if they heard it smoother, and only o
 }
 
 test "each listener answers an owning up, and you don't say that's how it was" {
-  tab = tell_after(samples.eager_start, [])
+  tab = open_after(samples.eager_start)
+  begin_telling(tab, [])
   tab.click("Own up to Robin: The ending")
   expect tab.is_visible("Stick to your story")
   tab.click("Own up to Sam: Why")
@@ -248,7 +249,8 @@ test "each listener answers an owning up, and you don't say that's how it was" {
 }
 
 test "owning up to one listener leaves the other's objection, with no way to give way" {
-  tab = tell_after([rain, dare, quiet, dropped, original, dropped, original], [])
+  tab = open_after([rain, dare, quiet, dropped, original, dropped, original])
+  begin_telling(tab, [])
   expect tab.has_text(css(".chapter"), "Or give way")
   tab.click("Own up to Wren: The cake")
   expect outcry(tab)[0]
@@ -260,7 +262,8 @@ test "owning up to one listener leaves the other's objection, with no way to giv
 const once_only = "You can own up only once to each person, and can’t take it back."
 
 test "the warning about owning up goes with the last chance to" {
-  tab = tell_after(samples.eager_start, ["As Robin heard it"])
+  tab = open_after(samples.eager_start)
+  begin_telling(tab, ["As Robin heard it"])
   expect tab.is_visible(once_only)
   tab.click("Own up to Sam: Why")
   expect not tab.is_visible(once_only) and objections_of(tab, "Sam") == ["You said you howled."]
@@ -305,7 +308,7 @@ test "the warning comes before the objections of the first listener that you can
   tab = open()
   tab.resize(width, height)
   load(tab, samples.game_after(samples.eager_start))
-  for button in ["Dropped", "Tell it this way"] { tab.click(button) }
+  begin_telling(tab, ["Dropped"])
   river = "You said it went in the river. Give way"
   dared = "You said it was a dare. Own up Give way"
   expect argument(tab)
@@ -329,7 +332,8 @@ test "the warning comes before the objections of the first listener that you can
 }
 
 test "there's no warning if you can only give way" {
-  tab = tell_after([original; 3], ["Dropped"])
+  tab = open_after([original; 3])
+  begin_telling(tab, ["Dropped"])
   river = "You said it went in the river. Give way"
   expect argument(tab) == ["Robin", river, "Sam", river]
 }

@@ -1,5 +1,5 @@
 import test_tabs { BrowserTab, css }
-import ../playing { load, open }
+import ../playing { load, open, open_after, versions_chosen }
 import ../rules/samples { dare_and_rain, game_after }
 import ../rules/story { original }
 
@@ -39,13 +39,11 @@ fn versions_of(tab: BrowserTab, question: Str) -> List<Text> {
 }
 
 test "each version says how it feels, and a forgotten one has no name" {
-  tab = open()
-  load(tab, game_after([dare_and_rain, dare_and_rain.changed(:who, :smoothed)]))
+  tab = open_after([dare_and_rain, dare_and_rain.changed(:who, :smoothed)])
   expect versions_of(tab, "Why") == ["forgotten", "A dare remembered R S", "Wasps a stretch"]
   expect versions_of(tab, "Who")
     == ["Me remembered R", "Both of us told last time S", "Colin too far, for now"]
-  expect tab.texts(css(".version[aria-pressed=true] span"))
-    == ["A dare", "Me", "Flung", "Blamed Colin", "Rain"]
+  expect versions_chosen(tab) == "A dare, Me, Flung, Blamed Colin, Rain"
 
   tab.click("Both of us")
   expect tab.is_visible("You have the nerve for 2 stretches.")
@@ -89,8 +87,7 @@ fn marks(tab: BrowserTab) -> List<Text> {
 }
 
 test "each version is marked with everyone who keeps it, in the room or not" {
-  tab = open()
-  load(tab, game_after([]))
+  tab = open_after([])
   expect marks(tab).is_empty()
   load(tab, game_after([samples.rain]))
   expect marks(tab) == ["Envy: R", "Me: R", "Flung: R", "Blamed Colin: R", "Rain: R"]
@@ -109,8 +106,7 @@ test "each version is marked with everyone who keeps it, in the room or not" {
 }
 
 test "a forgotten version is marked, for a screen reader too, but stays unreadable" {
-  tab = open()
-  load(tab, game_after([samples.rain, samples.dare, samples.dare]))
+  tab = open_after([samples.rain, samples.dare, samples.dare])
   expect versions_of(tab, "Why") == ["forgotten R", "A dare remembered S O", "Wasps a stretch"]
   expect tab.attribute("Something else", "aria-description") == "forgotten; kept by Robin"
   expect tab.attribute("A dare", "aria-description") == "remembered; kept by Sam, Mrs. Okafor"

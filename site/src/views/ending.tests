@@ -1,8 +1,8 @@
 import random
 import test_tabs { BrowserTab, css, wait }
-import ../playing { load, open, point_at_picture, slice_the_pearl }
+import ../playing { load, open, open_on, point_at_picture, slice_the_pearl }
 import ../rules/game { Game, Stage }
-import ../rules/samples { rainy_pearl }
+import ../rules/samples { game_after, gone_on_to, rainy_pearl, sliced }
 
 with test_tabs
 
@@ -46,8 +46,7 @@ test "a second life starts with nothing told" {
 
 test "Home and End choose the core and the skin, and Escape keeps a life and its ring" {
   set_time_limit(120s)
-  tab = open()
-  load(tab, each(rainy_pearl(), samples.sliced(samples.game_after(samples.eager_life))))
+  tab = open_on(each(rainy_pearl(), sliced(game_after(samples.eager_life))))
   save = tab.stored(:local, "pearl")
   tab.press_in("You", "home")
   expect tab.texts(css("h3")) == ["As Edie saw it"]
@@ -63,17 +62,11 @@ test "Home and End choose the core and the skin, and Escape keeps a life and its
   expect tab.texts(css("h3")) == ["As told to Robin and Sam at the wedding"]
 }
 
-fn honest_life_at(stage: Stage) -> Game {
-  var game = Game()
-  while game.stage != stage { game.play(:go_on) }
-  game
-}
-
 test "a new pearl opens on what you remember, even if another tab started over" {
   tab = slice_the_pearl()
   tab.click("30")
   load(tab, Game())
-  load(tab, honest_life_at(:sliced))
+  load(tab, sliced(Game()))
   expect tab.texts(css("h3")) == ["As you remember it"]
 }
 
@@ -86,17 +79,11 @@ test "however a tab comes to a second pearl, it shows just what a reload would" 
     tab.click("Go back to the picnic")
   }
 
-  load(tab, honest_life_at(each(Stage.comparing(:ending), Stage.sliced)))
+  load(tab, gone_on_to(Game(), each(Stage.comparing(:ending), Stage.sliced)))
   if tab.is_visible("Slice the pearl") { tab.click("Slice the pearl") }
   shown = tab.screen()
   tab.reload()
   expect shown == tab.screen()
-}
-
-fn open_rainy_pearl() -> BrowserTab {
-  tab = open()
-  load(tab, rainy_pearl())
-  tab
 }
 
 fn marked_age(tab: BrowserTab) -> Text {
@@ -111,7 +98,7 @@ fn click_picture(tab: BrowserTab, x: F64, y: F64) {
 
 test "a ring that's clicked is held while the mouse crosses the others, and until a reload" {
   set_time_limit(120s)
-  tab = open_rainy_pearl()
+  tab = open_on(rainy_pearl())
   click_picture(tab, 550.0, 474.0)
   for x in 552..960 by 12 {
     point_at_picture(tab, F64(x), 474.0)
@@ -130,7 +117,7 @@ test "a ring that's clicked is held while the mouse crosses the others, and unti
 }
 
 test "a chosen age comes back when the mouse jumps off the canvas" {
-  tab = open_rainy_pearl()
+  tab = open_on(rainy_pearl())
   tab.click("30")
   point_at_picture(tab, 480.0, 474.0)
   expect tab.texts(css("h3")) == ["As Edie saw it"]
@@ -142,7 +129,7 @@ test "a chosen age comes back when the mouse jumps off the canvas" {
 
 test "the keyboard chooses an age at once, wherever the mouse is resting" {
   set_time_limit(120s)
-  tab = open_rainy_pearl()
+  tab = open_on(rainy_pearl())
   for resting in [Band.core, Band.wedding, Band.bedtime] {
     tab.click("30")
     point_at_picture(tab, 480.0 + resting.radius, 474.0)
@@ -154,7 +141,7 @@ test "the keyboard chooses an age at once, wherever the mouse is resting" {
 }
 
 test "a finger beside the pearl scrolls the page, and leaves the ring as it was" {
-  tab = open_rainy_pearl()
+  tab = open_on(rainy_pearl())
   tab.resize(390, 664)
   tab.finger_down(css("canvas"), 30.0, 250.0)
   tab.finger_move(css("canvas"), 30.0, 50.0)
@@ -165,7 +152,7 @@ test "a finger beside the pearl scrolls the page, and leaves the ring as it was"
 // The ages are written up the pearl from its core, so that's a likely way to slide.
 test "a finger holds the ring that it taps, or the last that it slides to in any direction" {
   set_time_limit(120s)
-  tab = open_rainy_pearl()
+  tab = open_on(rainy_pearl())
   tab.resize(390, 664)
   picture = css("canvas")
   scale = tab.bounding_box(picture).width / 960.0
@@ -219,7 +206,7 @@ fn point_at_margin(tab: BrowserTab) { tab.point_at(css("main"), 10.0, 300.0) }
 test "whatever the mouse and keys do, every part shows the ring pointed at, or else the held one" {
   set_time_limit(180s)
   var rng = random.new(each(1, 2, 3))
-  tab = open_rainy_pearl()
+  tab = open_on(rainy_pearl())
   tab.set_reduced_motion(true)
   save = tab.stored(:local, "pearl")
   point_at_picture(tab, 900.0, 650.0)
@@ -276,7 +263,7 @@ test "each ring gives its standings, any owning up and its cracks, in a page of 
   game.play(:own_up(:sam, :why))
   tab = open()
   tab.resize(375, 553)
-  load(tab, samples.sliced(game))
+  load(tab, sliced(game))
   height = tab.bounding_box(css("main")).height
   notes = tab.texts(css("[role=tab]")).map(age => {
     tab.click(age)
@@ -304,12 +291,11 @@ test "each ring gives its standings, any owning up and its cracks, in a page of 
 
 test "in the table, only what differs from your memory is gold" {
   set_time_limit(120s)
-  tab = open()
-  load(tab, samples.sliced(samples.game_after(samples.eager_life)))
+  tab = open_on(sliced(game_after(samples.eager_life)))
   tab.click("30")
   expect tab.texts(css("table mark")) == ["Dropped"]
 
-  load(tab, samples.sliced(samples.game_after(samples.brazen_life)))
+  load(tab, sliced(game_after(samples.brazen_life)))
   for (age, gold) in [("Edie", "Me, Flung"), ("21", "Me, Flung"), ("30", "Rain"), ("You", "")] {
     tab.click(age)
     expect tab.texts(css("table mark")).join(", ") == gold

@@ -161,10 +161,8 @@ fn tap_at(tab: BrowserTab, target: Str, x: F64, y: F64) {
 }
 
 test "a double press that slices the pearl doesn't hold the ring that scrolls under it" {
-  var game = game_after([rain; 8])
-  while game.stage != :comparing(:ending) { game.play(:go_on) }
   tab = open_at((375, 553)).tab
-  load(tab, game)
+  load(tab, samples.gone_on_to(game_after([rain; 8]), :comparing(:ending)))
   picture = tab.bounding_box(css("canvas"))
   tab.scroll_by(css("canvas"), 0.0, 2000.0)
   button = tab.bounding_box("Slice the pearl")

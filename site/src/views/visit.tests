@@ -1,12 +1,12 @@
 import test_tabs { css }
-import ../playing { grow_old, load, open }
-import ../rules/samples { polished_toward }
+import ../playing { open_after, open_on }
+import ../rules/samples { mixed_life, polished_toward }
 import ../rules/story { Polish, Story }
 
 with test_tabs
 
 test "Edie corrects the memory a detail at a time, back to the original afternoon" {
-  tab = grow_old()
+  tab = open_after(mixed_life)
   tab.click("Tell her the truth")
   expect tab.has_text(css("blockquote"), "Wasps! It was April.")
   expect tab.texts(css(".story mark")) == ["I was sick with envy of her new bicycle"]
@@ -27,8 +27,7 @@ test "Edie corrects the memory a detail at a time, back to the original afternoo
 // Plays the visit to someone who remembers every detail with this polish. It returns each of Edie's
 // replies with the verdict beside it, and then her last words.
 fn visit_with(polish: Polish) -> List<Text> {
-  tab = open()
-  load(tab, polished_toward(Story.from_each(_ => polish), 8))
+  tab = open_on(polished_toward(Story.from_each(_ => polish), 8))
   tab.click("Let the years pass")
   tab.click("Tell her the truth")
   var lines = List<Text>()
@@ -95,7 +94,7 @@ const nothing_left =
     + "try to see it her way. But she only said it once, and by evening yours is all there is."
 
 test "a double click or tap on “Go on” doesn't skip one of Edie's replies" {
-  tab = grow_old()
+  tab = open_after(mixed_life)
   tab.click("Tell her the truth")
   if each(false, true) { playing.double_tap(tab, "Go on") } else { tab.double_click("Go on") }
   expect tab.texts(css("blockquote p"))
@@ -103,7 +102,7 @@ test "a double click or tap on “Go on” doesn't skip one of Edie's replies" {
 }
 
 test "each press of Enter brings one reply, and the focus stays on the button" {
-  tab = grow_old()
+  tab = open_after(mixed_life)
   tab.click("Tell her the truth")
   tab.press_in("Go on", "enter")
   tab.press("enter")
