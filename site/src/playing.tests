@@ -42,9 +42,9 @@ fn buttons_in(tab: BrowserTab, parent: Str) -> List<Text> {
   found
 }
 
-pub fn double_tap(tab: BrowserTab, target: Str) {
-  tab.tap(target)
-  tab.tap(target)
+pub fn tap_at(tab: BrowserTab, target: Str, x: F64, y: F64) {
+  tab.finger_down(target, x, y)
+  tab.finger_up()
 }
 
 // Opens the page and goes on to the first occasion.
@@ -89,10 +89,4 @@ pub fn slice_the_pearl() -> BrowserTab {
   for _ in 0..4 { tab.click("Go on") }
   tab.click("Slice the pearl")
   tab
-}
-
-// The picture is 960 units wide, whatever its size on the screen.
-pub fn point_at_picture(tab: BrowserTab, x: F64, y: F64) {
-  scale = tab.bounding_box(css("canvas")).width / 960.0
-  tab.point_at(css("canvas"), x * scale, y * scale)
 }

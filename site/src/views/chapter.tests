@@ -1,6 +1,6 @@
 import json
 import test_tabs { BoundingBox, BrowserTab, css }
-import ../playing { buttons, load, open }
+import ../playing { buttons, load, open, tap_at }
 import ../rules/samples { every_screen, game_after, rain }
 
 with test_tabs
@@ -29,10 +29,7 @@ fn double_tap(tab: BrowserTab, next: BoundingBox) {
   first = tab.bounding_box(css(".go-on"))
   expect first.overlaps(next)
   y = (first.y + next.y + first.height) / 2.0
-  for box in [first, next] {
-    tab.finger_down(css(".go-on"), 50.0, y - box.y)
-    tab.finger_up()
-  }
+  for box in [first, next] { tap_at(tab, css(".go-on"), 50.0, y - box.y) }
 }
 
 test "a double click or tap that brings a tab up to date doesn't go on as well" {

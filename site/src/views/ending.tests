@@ -1,8 +1,9 @@
 import random
 import test_tabs { BrowserTab, css, wait }
-import ../playing { load, open, open_on, point_at_picture, slice_the_pearl }
+import ../playing { load, open, open_on, slice_the_pearl, tap_at }
 import ../rules/game { Game, Stage }
 import ../rules/samples { game_after, gone_on_to, rainy_pearl, sliced }
+import ./looking { is_gold, pixels_per_unit, point_at_picture }
 
 with test_tabs
 
@@ -155,11 +156,10 @@ test "a finger holds the ring that it taps, or the last that it slides to in any
   tab = open_on(rainy_pearl())
   tab.resize(390, 664)
   picture = css("canvas")
-  scale = tab.bounding_box(picture).width / 960.0
+  scale = pixels_per_unit(tab)
   (x, y) = (480.0 * scale, 474.0 * scale)
   for (right, down) in [(scale, 0.0), (-scale, 0.0), (0.0, -scale), (0.0, scale)] {
-    tab.finger_down(picture, x + right * 89.0, y + down * 89.0)
-    tab.finger_up()
+    tap_at(tab, picture, x + right * 89.0, y + down * 89.0)
     expect marked_age(tab) == "26"
     tab.finger_down(picture, x, y)
     tab.finger_move(picture, x + right * 146.0, y + down * 146.0)
@@ -185,10 +185,9 @@ table Band  | age: Str | radius: F64 | edge: F64 | title: Str {
 // The picture outlines a ring in gold, so the outermost gold line is that ring's edge.
 fn outlined_band(tab: BrowserTab) -> Band? {
   wait(1s)
-  scale = tab.bounding_box(css("canvas")).width / 960.0
+  scale = pixels_per_unit(tab)
   Band.all.last_where(band => {
-    color = tab.color_at(css("canvas"), (480.0 + band.edge) * scale, 474.0 * scale)
-    color.r > 200 and color.g > 150 and color.b < 110
+    is_gold(tab.color_at(css("canvas"), (480.0 + band.edge) * scale, 474.0 * scale))
   })
 }
 

@@ -1,6 +1,6 @@
 // What the player can see without scrolling.
 import test_tabs { BoundingBox, BrowserTab, css, open_blank_tab, wait }
-import ../playing { buttons, load, open }
+import ../playing { buttons, load, open, tap_at }
 import ../rules/samples { every_screen, game_after, polished_toward, rain }
 import ../rules/story { Story, original }
 
@@ -153,11 +153,6 @@ test "in any window, every button of every screen leaves the picture and any new
       }
     }
   }
-}
-
-fn tap_at(tab: BrowserTab, target: Str, x: F64, y: F64) {
-  tab.finger_down(target, x, y)
-  tab.finger_up()
 }
 
 test "a double press that slices the pearl doesn't hold the ring that scrolls under it" {

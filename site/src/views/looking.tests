@@ -1,8 +1,23 @@
-// Reads a story back from a drawn picnic, by landmarks that only one version of a detail has. Their
-// places and paints are written out here, so that a slip in art/ can't move them too.
+// Points at the canvas, and reads it back. The places and paints are written out here, so that a
+// slip in art/ can't move them too.
 import test_tabs { BrowserTab, TestColor, css, wait }
 import ../rules/story { Detail, Story }
 import ../script/wording
+
+// The picture is 960 units wide, whatever its size on the screen.
+pub fn pixels_per_unit(tab: BrowserTab) -> F64 { tab.bounding_box(css("canvas")).width / 960.0 }
+
+pub fn point_at_picture(tab: BrowserTab, x: F64, y: F64) {
+  scale = pixels_per_unit(tab)
+  tab.point_at(css("canvas"), x * scale, y * scale)
+}
+
+pub fn color_at(tab: BrowserTab, x: F64, y: F64) -> TestColor {
+  scale = pixels_per_unit(tab)
+  tab.color_at(css("canvas"), x * scale, y * scale)
+}
+
+pub fn is_gold(color: TestColor) -> Bool { color.r > 200 and color.g > 150 and color.b < 110 }
 
 // Where on the canvas a picnic is drawn.
 pub table Frame | left: F64 | top: F64 | scale: F64 {
@@ -35,10 +50,11 @@ pub fn hold_still(tab: BrowserTab) {
   tab.set_reduced_motion(true)
 }
 
-// Every version that can be seen, so a detail that's drawn twice or not at all shows up too.
+// Reads a story back from a drawn picnic, by landmarks that only one version of a detail has. It
+// gives every version that can be seen, so a detail that's drawn twice or not at all shows up too.
 pub fn versions_drawn(tab: BrowserTab, frame: Frame) -> Text {
   wait(2s)
-  it = Picnic { tab, frame, pixels_per_unit: tab.bounding_box(css("canvas")).width / 960.0 }
+  it = Picnic { tab, frame, pixels_per_unit: pixels_per_unit(tab) }
 
   // Whoever did it stands nearest the river, with icing on their chest.
   is_you = it.has(:icing, 360.0, 321.0) and it.has(:colins_shirt, 515.0, 344.0)

@@ -4,59 +4,34 @@ import test_tabs { BrowserTab, TestColor, css, wait }
 import ../playing { load, open, slice_the_pearl, start, tell, tell_and_go_on }
 import ../rules/samples { all_stories, dare_and_rain, game_after, polished_toward }
 import ../rules/story { Polish, Story, original }
-import ./looking { hold_still, versions_drawn, versions_in }
+import ./looking { color_at, hold_still, is_gold, pixels_per_unit, versions_drawn, versions_in }
 
 with test_tabs
 
-fn color_at(tab: BrowserTab, x: F64, y: F64) -> TestColor {
-  scale = tab.bounding_box(css("canvas")).width / 960.0
-  tab.color_at(css("canvas"), x * scale, y * scale)
-}
-
 fn is_icing(color: TestColor) -> Bool { color.r > color.b > color.g > 130 }
 
-fn is_red(color: TestColor) -> Bool { color.r > 170 and color.g < 90 }
-
-fn is_blue(color: TestColor) -> Bool { color.b > 190 and color.r < 110 }
-
-fn is_yellow(color: TestColor) -> Bool { color.r > 190 and color.g > 150 and color.b < 110 }
-
-// What can be seen of the original afternoon, in the picnic that floats over a room.
-fn sights(tab: BrowserTab) -> Text {
-  wait(3s)
-  found = [
-    ("bicycle", is_red(color_at(tab, 589.0, 265.0))),
-    ("Colin apart", is_blue(color_at(tab, 511.0, 364.0))),
-    ("sunk cake", is_icing(color_at(tab, 149.0, 367.0))),
-    ("pointing arm", is_yellow(color_at(tab, 415.0, 312.0))),
-    ("noon sun", color_at(tab, 255.0, 90.0).b > 220),
-  ]
-
-  found.filter(sight => sight.1).map(sight => sight.0).join(", ")
-}
-
+// This one doesn't hold the picture still, so each change has to finish fading in.
 test "the drawing follows the draft, and goes back unless the change was told twice" {
   set_time_limit(120s)
   tab = start()
-  everything = "bicycle, Colin apart, sunk cake, pointing arm, noon sun"
-  expect sights(tab) == everything
+  expect versions_drawn(tab, :bubble) == "Envy, Me, Flung, Blamed Colin, Howling"
   tab.click("A dare")
-  expect sights(tab) == "Colin apart, sunk cake, pointing arm, noon sun"
+  expect versions_drawn(tab, :bubble) == "A dare, Me, Flung, Blamed Colin, Howling"
   tab.click("Dropped")
-  expect sights(tab) == "Colin apart, pointing arm, noon sun"
+  expect versions_drawn(tab, :bubble) == "A dare, Me, Dropped, Blamed Colin, Howling"
   tell_and_go_on(tab, [])
-  expect sights(tab) == everything
+  expect versions_drawn(tab, :bubble) == "Envy, Me, Flung, Blamed Colin, Howling"
 
   tab.click("Kept quiet")
-  expect sights(tab) == "bicycle, Colin apart, sunk cake, noon sun"
+  expect versions_drawn(tab, :bubble) == "Envy, Me, Flung, Kept quiet, Howling"
   tab.click("Both of us")
-  expect sights(tab) == "bicycle, sunk cake, noon sun"
+  expect versions_drawn(tab, :bubble) == "Envy, Both of us, Flung, Kept quiet, Howling"
   tell(tab, ["Dropped"])
-  expect sights(tab) == "bicycle, Colin apart, pointing arm, noon sun"
+  expect versions_drawn(tab, :bubble) == "Envy, Me, Dropped, Blamed Colin, Howling"
 
   tab.click("Let the years pass")
   tab.click("Rain")
-  expect sights(tab) == "bicycle, Colin apart, pointing arm"
+  expect versions_drawn(tab, :bubble) == "Envy, Me, Dropped, Blamed Colin, Rain"
 }
 
 // A wedge from the core out to the skin. Each ring is r, s or p for its polish, with a * after it
@@ -66,7 +41,7 @@ fn read_wedge(tab: BrowserTab, wedge: Int) -> Text {
   for radius in [38.0, 51.0, 70.0, 89.0, 108.0, 127.0, 146.0, 165.0, 184.0, 211.0] {
     blue = color_in_pearl(tab, F64(wedge) + 0.78, radius).b
     rings.add(if blue < 120 { "r" } else if blue < 208 { "s" } else { "p" })
-    if is_yellow(color_in_pearl(tab, F64(wedge) + 0.5, radius)) { rings.add("*") }
+    if is_gold(color_in_pearl(tab, F64(wedge) + 0.5, radius)) { rings.add("*") }
     if radius > 42.0 and color_in_pearl(tab, F64(wedge) + 0.25, radius).r < 60 { rings.add("!") }
   }
 
@@ -243,7 +218,7 @@ fn hex_at(tab: BrowserTab, x: F64, y: F64) -> Text {
 
 // How many pixels wide the word "polished" is, under the last swatch of the pearl's key.
 fn width_of_polished(tab: BrowserTab) -> F64 {
-  pixel = 960.0 / tab.bounding_box(css("canvas")).width
+  pixel = 1.0 / pixels_per_unit(tab)
   var swatch = 480.0
   while not [112.0, 120.0, 128.0, 136.0, 144.0].all(x => color_at(tab, x, swatch).g > 210) {
     swatch += pixel

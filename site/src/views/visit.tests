@@ -96,7 +96,12 @@ const nothing_left =
 test "a double click or tap on “Go on” doesn't skip one of Edie's replies" {
   tab = open_after(mixed_life)
   tab.click("Tell her the truth")
-  if each(false, true) { playing.double_tap(tab, "Go on") } else { tab.double_click("Go on") }
+  if each(false, true) {
+    for _ in 0..2 { tab.tap("Go on") }
+  } else {
+    tab.double_click("Go on")
+  }
+
   expect tab.texts(css("blockquote p"))
     == ["“Colin was on the blanket, doing up his sandal. It was only you.”"]
 }
