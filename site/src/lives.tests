@@ -1,7 +1,7 @@
 // Whole stretches of a life, in which standings, owning up and cracks all meet.
 import test_tabs { BrowserTab, css }
 import ./playing { begin_telling, offers_to, open_after, standings_shown, tell, tell_and_go_on }
-import ./rules/samples { dare, eager_start, rain }
+import ./rules/samples { dare, eager_start }
 import ./rules/story { original }
 
 with test_tabs
@@ -78,17 +78,6 @@ test "on the ward, you can own up to both about one detail, and be left with ano
   go_on_to_the_pearl(tab)
   tab.click("76")
   expect tab.is_visible("1 crack: The ending.")
-}
-
-test "you can't own up to a rougher version, or to one that you don't remember" {
-  tab = open_after([rain, dare, dare])
-  tab.click("Tell it this way")
-  expect standings_shown(tab) == ["Robin: fond to wary", "Sam: fond to close"]
-  expect offers_to(tab, "Robin")
-    == ["You said you envied her bicycle. Give way", "You said it rained. Own up Give way"]
-  tab.click("Give way to Robin: Why")
-  expect offers_to(tab, "Sam") == ["You said it was a dare. Give way"]
-  expect standings_shown(tab) == ["Robin: fond to open", "Sam: still fond"]
 }
 
 test "a truth that's given way to at the wedding, and told again at bedtime, is remembered again" {

@@ -80,6 +80,13 @@ pub fn offers_to(tab: BrowserTab, name: Str) -> List<Text> {
   tab.texts(css("[aria-label='{name} objects'] li"))
 }
 
+pub fn objections_of(tab: BrowserTab, name: Str) -> List<Text> {
+  tab.texts(css("[aria-label='{name} objects'] q"))
+}
+
+// All that's said in the room, in order.
+pub fn outcry(tab: BrowserTab) -> List<Text> { tab.texts(css("blockquote, q")) }
+
 pub fn standings_shown(tab: BrowserTab) -> List<Text> { tab.texts(css(".standings strong")) }
 
 // Opens the page on the mixed life, and hears Edie out.
