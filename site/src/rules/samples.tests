@@ -130,3 +130,11 @@ pub fn eager_wedding() -> Game {
 
 // Rain is told in the tent and on the first date, and is the memory from then on.
 pub fn rainy_pearl() -> Game { sliced(game_after([rain; 8])) }
+
+// Robin and Sam are both owned up to at the eager wedding, and nothing is changed after that.
+pub fn owned_up_pearl() -> Game {
+  var game = eager_wedding()
+  game.play(:own_up(:robin, :ending))
+  game.play(:own_up(:sam, :why))
+  sliced(game)
+}

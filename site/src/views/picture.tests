@@ -75,10 +75,7 @@ test "a crack shows beside a bead, and an owning up leaves none" {
       == ["rrrrrrrrrr", "rrrss*!sssss", "rrrss*!sssss", "rrrrrrrrrr", "rrrrs!rrr!r!r"]
   }
 
-  var game = samples.eager_wedding()
-  game.play(:own_up(:robin, :ending))
-  game.play(:own_up(:sam, :why))
-  load(tab, samples.sliced(game))
+  load(tab, samples.owned_up_pearl())
   wait(2s)
   expect List.filled_by(5, wedge => read_wedge(tab, wedge))
     == ["rrsrrrrrrr", "rrrrrrrrrr", "rrrrs!rrr!r!r", "rrrsrrrr!rr", "rsrrrrrrrr"]
