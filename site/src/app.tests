@@ -13,6 +13,24 @@ test "the page opens on the afternoon as it happened" {
   ]
 }
 
+test "the example in README.md runs as shown" {
+  tab = start()
+  expect tab.texts(css("h2, cite")) == ["The tent", "Robin"]
+  expect tab.texts(css(".story"))[0].ends_with("Then I howled like a baby while everyone stared.")
+  tell(tab, ["Rain"])
+  expect tab.texts(css(".changes li"))
+    == ["The ending: Rain. Only words so far. Tell it next time, and it will set."]
+
+  tab.click("Let the years pass")
+  tell(tab, ["Rain"])
+  expect tab.texts(css("h2, .changes li"))
+    == ["The first date", "The ending: Rain. Told twice running. It’s what you remember now."]
+
+  tab.click("Let the years pass")
+  expect tab.texts(css(".story"))[0].ends_with("Then it rained, and we all went home.")
+  expect tab.texts(css("[aria-label='The ending'] button:has(.smudge)")) == ["forgotten"]
+}
+
 test "a change is only words the first time, and is remembered the second" {
   tab = start()
   tab.click("Rain")
